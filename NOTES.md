@@ -1,0 +1,20 @@
+# Notes
+
+## Open questions about the spec
+The spec is a brief, so these were decided without its owner.
+- **What makes employers independent?** Here, having no owner in common. Analysts record who owns whom, and a parent company and all of its subsidiaries count as one employer.
+- **What is the minimum count, and how much may one employer weigh?** Five employers and 20%, unless a draft asks otherwise. An edition states both, and the editor who releases it approves them.
+- **Which way is a thin group widened?** By region first, since the job says more about pay than the place does. The occupation is widened only if even the widest region is too thin.
+- **What is a typical range?** The lower quartile, the median and the upper quartile.
+- **Is a year a calendar year or a financial year?** A calendar year, by the day that an advertisement was posted.
+- **Which jobs are in the fixed mix?** Those with enough employers of their own in both years, in the base year's proportions. Thin jobs are left out, because a pooled figure moves when the mix inside its pool does. A comparison says how many advertisements it covers.
+- **Can a released edition be withdrawn?** No. A correction is another edition for the same year.
+
+## Rules that must always hold
+1. Every published range rests on at least the edition's minimum count of independent employers.
+2. A range's lower, middle and upper figures are in order.
+3. No employer carries more than the edition's share of a range's weight, however much it advertises.
+4. A pooled figure always names the wider group that it describes.
+5. A released edition never changes, whatever is loaded, corrected or reorganized afterward.
+6. A change in which jobs were advertised is never reported as a change in pay.
+7. The public sees a guide only once an editor has released it.
