@@ -1,0 +1,19 @@
+// Trees of occupations, regions and employers.
+import json { Json }
+
+// An employer's parent is the company that owns it.
+pub type Kind = occupations | regions | employers
+pub Kind is Json
+
+// Codes have only one spelling, so that "ACME" and "acme" can't be counted as two employers.
+pub type Code = Text where is_code(it), "must be 1 to 64 lower-case letters, digits or hyphens"
+
+fn is_code(text: Str) -> Bool {
+  1 <= text.size <= 64 and text.bytes.all(byte => byte is 'a'..='z' | '0'..='9' | '-')
+}
+
+pub type Name = Text where not it.is_blank() and it.size <= 200, "must have 1 to 200 bytes of text"
+
+pub data Node { name: Name, parent: Code? = none }
+
+pub const max_levels = 10

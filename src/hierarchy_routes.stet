@@ -1,0 +1,80 @@
+// The routes by which analysts define occupations, regions and employers.
+import error
+import json { Json }
+import server/http { Request, Response }
+import server/verbs { Verbs }
+import ./access { Analyst }
+import ./hierarchy { Code, Kind, Name, Node, max_levels }
+import ./state { database, State }
+
+pub fn add_routes(edit router: http.Router<Text>) {
+  router.with(http.Options { max_body: 4 << 20, cpu: 1s }, group => {
+    group.write("POST /hierarchies/:kind", save_batch)
+  })
+}
+
+data Definition is Json { code: Code, name: Name, parent: Code? = none }
+type Definitions = List<Definition> where it.size <= 5_000, "can have at most 5,000 items"
+data Batch is Json { nodes: Definitions }
+data Defined is Json { added: Int, replaced: Int }
+
+fn save_batch(analyst: Analyst, request: Request, kind: Kind, batch: Batch) -> Response {
+  database.write(request, analyst.caller, (state, _) => {
+    http.json_of(200, save_nodes(edit state, kind, batch.nodes))
+  })
+}
+
+// The tree is checked once all of the batch is in it, so a child may come before its parent, and
+// two nodes may swap places. A failure makes the store discard the edits.
+fn save_nodes(edit state: State, kind: Kind, definitions: [Definition]) -> Defined {
+  var codes = Set<Text>(), moved = List<Text>(), added = 0
+  for at, definition in definitions {
+    Definition { code, name, parent } = definition
+    if codes.has(code) {
+      fail error.with_field(error.bad_request("is in the batch twice"), "nodes[{at}].code")
+    }
+
+    codes.add(code)
+    previous = state.nodes.get((kind.name, code))
+    if previous is none { added += 1 }
+    if previous?.parent != parent { moved.push(code) }
+    state.nodes.put((kind.name, code), Node { name, parent })
+  }
+
+  for at, definition in definitions {
+    if definition.parent is some(parent) and not state.nodes.has((kind.name, parent)) {
+      fail error.with_field(error.bad_request("isn't defined"), "nodes[{at}].parent")
+    }
+  }
+
+  for code in with_descendants(state, kind, moved) { check_ancestry(state, kind, code) }
+
+  Defined { added, replaced: definitions.size - added }
+}
+
+fn with_descendants(state: State, kind: Kind, codes: [Text]) -> Set<Text> {
+  var found = Set<Text>(), waiting = copy codes
+  while waiting.pop() is some(code) {
+    if found.has(code) { continue }
+    found.add(code)
+    for (_, child) in state.nodes.all_with_key(it => it.parent, (kind.name, code)).keys() {
+      waiting.push(child)
+    }
+  }
+
+  found
+}
+
+// A node in a cycle never reaches a root, so the limit on levels refuses that too.
+fn check_ancestry(state: State, kind: Kind, code: Str) {
+  var current: Text = code
+  for _ in 0..max_levels {
+    node = state.nodes.get((kind.name, current)) else panic("every node's parent exists")
+    current = node.parent else return
+  }
+
+  fail error.conflict(
+    "A hierarchy can't have a cycle, or more than {max_levels} levels.",
+    code: "bad_hierarchy",
+  )
+}
