@@ -5,9 +5,12 @@ import server/http { Request, Response }
 import server/verbs { Verbs }
 import ./access { Analyst }
 import ./hierarchy { Code, Kind, Name, Node, max_levels }
-import ./state { database, State }
+import ./paging { Page, Wanted }
+import ./state { database, NodeKey, State }
 
 pub fn add_routes(edit router: http.Router<Text>) {
+  router.read("GET /hierarchies/:kind", list)
+  router.write("DELETE /hierarchies/:kind/:code", delete)
   router.with(http.Options { max_body: 4 << 20, cpu: 1s }, group => {
     group.write("POST /hierarchies/:kind", save_batch)
   })
@@ -17,6 +20,29 @@ data Definition is Json { code: Code, name: Name, parent: Code? = none }
 type Definitions = List<Definition> where it.size <= 5_000, "can have at most 5,000 items"
 data Batch is Json { nodes: Definitions }
 data Defined is Json { added: Int, replaced: Int }
+
+fn list(_: Analyst, request: Request, kind: Kind, wanted: Wanted) -> Page<Definition> {
+  database.read(request, state => {
+    page = state.nodes.all().under(kind.name).page(wanted.from, wanted.limit, ((_, code), node) => {
+      Definition { code, name: node.name, parent: node.parent }
+    })
+
+    Page { items: page.items, next: page.next }
+  })
+}
+
+fn delete(analyst: Analyst, request: Request, kind: Kind, code: Str) -> Response {
+  database.write(request, analyst.caller, (state, _) => {
+    key: NodeKey = (kind.name, code)
+    if not state.nodes.has(key) { fail error.not_found() }
+    if state.nodes.count_by(it => it.parent, key) > 0 {
+      fail error.conflict("Move or delete its children first.", code: "in_use")
+    }
+
+    state.nodes.remove(key)
+    http.empty(204)
+  })
+}
 
 fn save_batch(analyst: Analyst, request: Request, kind: Kind, batch: Batch) -> Response {
   database.write(request, analyst.caller, (state, _) => {

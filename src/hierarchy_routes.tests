@@ -45,3 +45,27 @@ test "moving a node can't push its descendants past the last level" {
     expect define(boss, "regions", ["r1 < top"]).status() == 409
   })
 }
+
+test "a hierarchy is listed in pages, by code" {
+  with_server(() => {
+    boss = log_in("boss")
+    _ = define(boss, "regions", ["wa < au", "au", "nt < au"])
+    _ = define(boss, "occupations", ["nurse"])
+    first = boss.get("/hierarchies/regions?limit=2")
+    expect first.json_at("items")
+      == `[{"code":"au","name":"AU"},{"code":"nt","name":"NT","parent":"au"}]`
+    expect boss.get("/hierarchies/regions?from={first.text_at("next")}").body
+      == `{"items":[{"code":"wa","name":"WA","parent":"au"}],"next":null}`
+  })
+}
+
+test "a node is deleted only once it has no children" {
+  with_server(() => {
+    boss = log_in("boss")
+    _ = define(boss, "regions", ["wa < au", "au"])
+    expect boss.delete("/hierarchies/regions/au").text_at("error") == "in_use"
+    expect boss.delete("/hierarchies/regions/wa").status() == 204
+    expect boss.delete("/hierarchies/regions/wa").status() == 404
+    expect boss.delete("/hierarchies/regions/au").status() == 204
+  })
+}
