@@ -1,14 +1,26 @@
-// Staff accounts. Nobody signs up: the first admin comes from the server's settings.
-import server/http { Anyone, NoLimit, Request, Response, SignedIn }
+// Staff accounts. Nobody signs up: the first admin comes from the server's settings, and adds the
+// others.
+import error
+import json { Json }
+import server/account
+import server/http { Anyone, Created, NoLimit, Reply, Request, Response, SignedIn }
 import server/members
 import server/verbs { Verbs }
+import ./access { Admin, Role }
+import ./paging { Page, Wanted }
 import ./state { database }
 
 pub fn add_routes(edit router: http.Router<Text>) {
   router.write("POST /logout", log_out)
+  router.read("GET /staff", list)
+  router.write("DELETE /staff/:id", remove)
 
   // These hash a password, so they get a longer time limit.
-  router.with(members.slow, group => { group.write("POST /login", log_in) })
+  router.with(members.slow, group => {
+    group.write("POST /login", log_in)
+    group.write("POST /password", change_password)
+    group.write("POST /staff", add)
+  })
 }
 
 // server/members limits the rate of logins itself.
@@ -18,4 +30,53 @@ fn log_in(_: Anyone<NoLimit>, request: Request) -> Response {
 
 fn log_out(caller: SignedIn<Text>, request: Request) -> Response {
   members.log_out(request, caller, database)
+}
+
+data NewPassword is Json { old_password: account.Password, new_password: account.Password }
+
+// This ends the caller's sessions, and the reply has a new token.
+fn change_password(caller: SignedIn<Text>, request: Request, form: NewPassword) -> Response {
+  members.new_password(
+    request,
+    caller,
+    form.old_password,
+    form.new_password,
+    database,
+    (_, member) => member.to_response(),
+  )
+}
+
+data NewPerson is Json { name: Text, password: Text, role: Role }
+data Person is Json { id: Text, name: Text, role: Role }
+
+fn add(admin: Admin, request: Request, new: NewPerson) -> Response {
+  // An admin can't remove another, so one who was added here could never be taken away.
+  if new.role is :admin {
+    fail error.with_field(error.bad_request("must be analyst or editor"), "role")
+  }
+
+  password = members.hash_password(new.password, database)
+  database.write(request, admin, (_, tx) => {
+    member = members.add_account(edit tx, new.name, password, database)
+    members.set_role(edit tx, member.id, new.role.rank, members.as_staff(admin), database)
+    Created(Person { id: member.id, name: member.name, role: new.role }).respond()
+  })
+}
+
+fn list(_: Admin, wanted: Wanted) -> Page<Person> {
+  page = database.members().list(wanted.from, wanted.limit)
+  items = page.items.map(member => {
+    role = Role.all.first_where(role => role.rank == member.role)
+      else panic("every account is made with a role")
+    Person { id: member.id, name: member.name, role }
+  })
+
+  Page { items, next: page.next }
+}
+
+fn remove(admin: Admin, request: Request, id: Str) -> Response {
+  database.write(request, admin, (_, tx) => {
+    members.remove_account(edit tx, id, members.as_staff(admin), database)
+    http.empty(204)
+  })
 }

@@ -21,3 +21,10 @@ pub fn define(client: TestClient, kind: Str, nodes: [Str]) -> Reply {
 
   client.post("/hierarchies/{kind}", "\{\"nodes\":[{items.join(",")}]}")
 }
+
+// Adds someone with this role, and logs them in.
+pub fn hire(name: Str, role: Str) -> TestClient {
+  person = json.object().put("name", name).put("password", "{name} password").put("role", role)
+  expect log_in("boss").post("/staff", person.finish()).status() == 201
+  log_in(name)
+}

@@ -1,0 +1,39 @@
+import server/scenarios { anonymous }
+import ./scenes { define, hire, with_server }
+
+with scenarios
+
+test "only an admin adds staff, and never another admin" {
+  with_server(() => {
+    (boss, editor) = (scenes.log_in("boss"), hire("eve", "editor"))
+    analyst = `{"name":"ann","password":"ann password","role":"analyst"}`
+    expect anonymous().post("/staff", analyst).status() == 401
+    expect editor.post("/staff", analyst).status() == 403
+    expect boss.post("/staff", analyst.replace("analyst", "admin")).status() == 400
+    expect boss.post("/staff", analyst).status() == 201
+    expect boss.post("/staff", analyst).status() == 409
+    staff = boss.get("/staff")
+    expect [0, 1, 2].map(at => staff.text_at("items.{at}.role")) == ["admin", "editor", "analyst"]
+  })
+}
+
+test "someone who is removed loses access at once" {
+  with_server(() => {
+    (boss, ann) = (scenes.log_in("boss"), hire("ann", "analyst"))
+    expect define(ann, "regions", ["au"]).status() == 200
+    staff = boss.get("/staff")
+    expect boss.delete("/staff/{staff.text_at("items.0.id")}").status() == 403
+    expect boss.delete("/staff/{staff.text_at("items.1.id")}").status() == 204
+    expect define(ann, "regions", ["nz"]).status() == 401
+  })
+}
+
+test "a new password replaces the one that the admin chose" {
+  with_server(() => {
+    ann = hire("ann", "analyst")
+    change = `{"old_password":"ann password","new_password":"only ann knows"}`
+    expect ann.post("/password", change).status() == 200
+    expect anonymous().post("/login", `{"name":"ann","password":"ann password"}`).status() == 401
+    expect anonymous().post("/login", `{"name":"ann","password":"only ann knows"}`).status() == 200
+  })
+}
