@@ -2,7 +2,12 @@
 import json { Json }
 
 // An employer's parent is the company that owns it.
-pub type Kind = occupations | regions | employers
+pub table Kind | singular: Str {
+  occupations  | "occupation"
+  regions      | "region"
+  employers    | "employer"
+}
+
 pub Kind is Json
 
 // Codes have only one spelling, so that "ACME" and "acme" can't be counted as two employers.

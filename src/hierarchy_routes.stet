@@ -39,6 +39,10 @@ fn delete(analyst: Analyst, request: Request, kind: Kind, code: Str) -> Response
       fail error.conflict("Move or delete its children first.", code: "in_use")
     }
 
+    if state.advertisements.count_by(it => it.node, key) > 0 {
+      fail error.conflict("Advertisements refer to it.", code: "in_use")
+    }
+
     state.nodes.remove(key)
     http.empty(204)
   })

@@ -10,12 +10,14 @@ import server/members
 import server/saved_state
 import ./access { Role }
 import ./accounts
+import ./advertisement_routes
 import ./hierarchy_routes
 import ./state { database }
 
 fn add_routes(edit router: http.Router<Text>) {
   accounts.add_routes(edit router)
   hierarchy_routes.add_routes(edit router)
+  advertisement_routes.add_routes(edit router)
   router.health("/healthz", () => true)
 }
 

@@ -28,3 +28,48 @@ pub fn hire(name: Str, role: Str) -> TestClient {
   expect log_in("boss").post("/staff", person.finish()).status() == 201
   log_in(name)
 }
+
+// A server whose analyst has defined a few occupations, regions and employers.
+pub fn with_board(scene: fn(TestClient)) {
+  with_server(() => {
+    ann = hire("ann", "analyst")
+    define_board(ann)
+    scene(ann)
+  })
+}
+
+pub fn define_board(analyst: TestClient) {
+  occupations = ["health", "nurse < health", "carer < health", "surveyor"]
+  regions = ["au", "wa < au", "perth < wa", "outback < wa", "sydney < au"]
+  expect define(analyst, "occupations", occupations).status() == 200
+  expect define(analyst, "regions", regions).status() == 200
+  expect define(analyst, "employers", ["a", "b", "c", "d", "e", "f", "g"]).status() == 200
+}
+
+pub data Ad {
+  id: Text,
+  employer: Text = "a",
+  occupation: Text = "nurse",
+  region: Text = "perth",
+  posted_on: Text = "2026-06-01",
+  salary: Int = 80_000,
+}
+
+pub fn batch_of(ads: [Ad]) -> Text {
+  items = ads.map(
+    ad => json.object()
+      .put("id", ad.id)
+      .put("employer", ad.employer)
+      .put("occupation", ad.occupation)
+      .put("region", ad.region)
+      .put("posted_on", ad.posted_on)
+      .object("pay", json.object().put("from", ad.salary).put("per", "year"))
+      .finish()
+  )
+
+  "\{\"advertisements\":[{items.join(",")}]}"
+}
+
+pub fn load(client: TestClient, ads: [Ad]) -> Reply {
+  client.post("/advertisements", batch_of(ads))
+}

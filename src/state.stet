@@ -1,7 +1,9 @@
 // The stored data, and the rules that every change to it has to pass.
+import time
 import server/saved_state { Tx }
 import server/store
-import ./hierarchy { Node }
+import ./hierarchy { Code, Kind, Node }
+import ./pay { Pay }
 
 // The name of the node's Kind, and its code.
 pub type NodeKey = (Text, Text)
@@ -14,8 +16,37 @@ pub NodeIndexes is store.Indexes<NodeKey, Node> {
   }
 }
 
+pub data Advertisement {
+  employer: Code,
+  occupation: Code,
+  region: Code,
+  posted_on: time.Date,
+  pay: Pay,
+}
+
+pub fn Advertisement.code_in(self, kind: Kind) -> Str {
+  match kind {
+    :occupations => @occupation
+    :regions => @region
+    :employers => @employer
+  }
+}
+
+pub data AdvertisementIndexes { year: store.Index<Int>, node: store.Index<NodeKey> }
+
+pub AdvertisementIndexes is store.Indexes<Text, Advertisement> {
+  fn add_keys(edit self, _id: Text, advertisement: Advertisement) {
+    @year.add(advertisement.posted_on.year)
+    for kind in Kind.all { @node.add((kind.name, advertisement.code_in(kind))) }
+  }
+}
+
 pub type State {
   pub nodes: store.Table<NodeKey, Node, store.InMemory, NodeIndexes> = store.Table(),
+
+  // By the job board's own id.
+  pub advertisements: store.Table<Text, Advertisement, store.InMemory, AdvertisementIndexes> =
+    store.Table(),
 }
 
 pub State is store.Tables
@@ -27,7 +58,7 @@ pub State is saved_state.Stored {
 
   fn rules(before: State, after: State, edit tx: Tx) {
     // A new table won't compile until it's listed here.
-    State { nodes } = after
+    State { nodes, advertisements } = after
 
     parents_exist = nodes.all_changes(before.nodes, (key, _, changed) => match changed {
       some(node) => node.parent is not some(parent) or nodes.has((key.0, parent))
@@ -35,5 +66,16 @@ pub State is saved_state.Stored {
     })
 
     tx.guard_rule("every node's parent exists", parents_exist)
+
+    codes_exist = advertisements.all_changes(before.advertisements, (_, _, changed) => {
+      advertisement = changed else return true
+      Kind.all.all(kind => nodes.has((kind.name, advertisement.code_in(kind))))
+    })
+
+    used_nodes_stay = nodes.all_changes(before.nodes, (key, _, changed) => {
+      changed is not none or advertisements.count_by(it => it.node, key) == 0
+    })
+
+    tx.guard_rule("an advertisement's codes are defined", codes_exist and used_nodes_stay)
   }
 }

@@ -1,0 +1,68 @@
+import tasks
+import server/scenarios { anonymous }
+import ./scenes { Ad, batch_of, load, with_board }
+
+with scenarios
+
+test "an advertisement that's loaded again is corrected, and not counted twice" {
+  with_board(ann => {
+    expect load(ann, [Ad { id: "1" }, Ad { id: "2" }]).body == `{"added":2,"replaced":0}`
+    moved = Ad { id: "2", posted_on: "2025-12-31", salary: 70_000 }
+    expect load(ann, [Ad { id: "1" }, moved]).body == `{"added":0,"replaced":2}`
+    expect ann.get("/advertisements?year=2026").int_at("items.size") == 1
+    expect ann.get("/advertisements?year=2025").int_at("items.0.salary") == 70_000
+    expect anonymous().get("/advertisements/1").status() == 401
+  })
+}
+
+test "an hourly band is shown as a yearly salary" {
+  with_board(ann => {
+    batch = batch_of([Ad { id: "1", salary: 40 }])
+    expect ann.post("/advertisements", batch.replace(`"year"`, `"hour","to":50.50`)).status() == 200
+    expect ann.get("/advertisements/1").int_at("salary") == 89_414
+    expect ann.post("/advertisements", batch.replace(`"year"`, `"hour","to":39.99`)).status() == 400
+  })
+}
+
+test "a batch with a bad advertisement is refused whole" {
+  with_board(ann => {
+    (bad, field) = each(
+      (Ad { id: "1" }, "id"),
+      (Ad { id: "2/3" }, "id"),
+      (Ad { id: "2", employer: "nobody" }, "employer"),
+      (Ad { id: "2", occupation: "perth" }, "occupation"),
+      (Ad { id: "2", region: "nurse" }, "region"),
+      (Ad { id: "2", posted_on: "2026-02-30" }, "posted_on"),
+      (Ad { id: "2", salary: 0 }, "pay.from"),
+    )
+
+    reply = load(ann, [Ad { id: "1" }, bad])
+    expect reply.status() == 400 and reply.text_at("field") == "advertisements[1].{field}"
+    expect ann.get("/advertisements/1").status() == 404
+  })
+}
+
+test "a node is deleted only once no advertisement refers to it" {
+  with_board(ann => {
+    path = each("occupations/nurse", "regions/perth", "employers/a")
+    _ = load(ann, [Ad { id: "1" }])
+    expect ann.delete("/hierarchies/{path}").text_at("error") == "in_use"
+    expect ann.delete("/advertisements/1").status() == 204
+    expect ann.delete("/advertisements/1").status() == 404
+    expect ann.delete("/hierarchies/{path}").status() == 204
+  })
+}
+
+test "when a load races with deleting its region, only one succeeds" {
+  with_board(ann => {
+    statuses = simulate(only: [], () => tasks.map_index(2, i => {
+      if i == 0 {
+        load(ann, [Ad { id: "1" }]).status()
+      } else {
+        ann.delete("/hierarchies/regions/perth").status()
+      }
+    }))
+
+    expect statuses == [200, 409] or statuses == [400, 204]
+  })
+}
