@@ -1,0 +1,99 @@
+// Each inner list is one employer's salaries.
+fn offers_of(employers: [List<Salary>]) -> List<Offer> {
+  var offers = List<Offer>()
+  for employer, salaries in employers {
+    for salary in salaries { offers.push(Offer { employer, salary }) }
+  }
+
+  offers
+}
+
+fn figures(employers: [List<Salary>], method: Method = Method {}) -> (Int, Int, Int)? {
+  range = try range_of(offers_of(employers), method)
+  (range.lower, range.middle, range.upper)
+}
+
+test "a range needs enough employers, however many advertisements there are" {
+  expect figures([]) is none
+  expect figures([List.filled(1_000, 50), [60], [70], [80]]) is none
+  expect figures([[90], [50], [70], [60], [80]]) == (60, 70, 80)
+}
+
+test "a thousand advertisements from one employer count as one among five" {
+  range = range_of(offers_of([List.filled(1_000, 10), [60], [70], [80], [90]]), Method {})
+  expect range == Range {
+    lower: 60,
+    middle: 70,
+    upper: 80,
+    employers: 5,
+    advertisements: 1_004,
+    cap: 1,
+    weight: 5,
+  }
+}
+
+test "capping the largest employer can put the next one over the limit" {
+  counts = [100, 10, 2, 2, 2, 2, 1]
+  range = range_of(offers_of(counts.map(count => List.filled(count, Salary(50)))), Method {})
+  expect range?.cap == 3 and range?.weight == 15
+}
+
+test "thirds that add up to exactly a quartile reach it" {
+  method = Method { min_employers: 4, max_share_percent: 25 }
+  expect figures([[1, 9, 9], [2, 9, 9], [3, 9, 9], [9]], method) == (3, 9, 9)
+}
+
+test "the smallest and largest salaries" {
+  top = 20_000_000_000
+  expect figures([[1], [1], [1], [top], [top]]) == (1, 1, top)
+}
+
+type Small = Int where 1 <= it <= 12
+type Advertiser = List<Small> where 1 <= it.size <= 8
+type Advertisers = List<Advertiser> where it.size <= 9
+
+fn as_salaries(advertisers: [Advertiser]) -> List<List<Salary>> {
+  advertisers.map(salaries => salaries.map(salary => Salary(salary)))
+}
+
+// Tries each cap in turn, and then lines up copies of each salary in proportion to its weight.
+// Every count up to 8 divides 840, so nothing is rounded.
+fn model(employers: [List<Salary>], share: Int) -> (Int, Int, Int, Int) {
+  var cap = 8
+  loop {
+    weights = employers.map(salaries => min(salaries.size, cap))
+    if weights.has(cap) and weights.all(weight => weight * 100 <= share * weights.sum()) { break }
+    cap -= 1
+  }
+
+  var line = List<Int>()
+  for salaries in employers {
+    for salary in salaries {
+      line.grow_by(min(salaries.size, cap) * 840 / salaries.size, salary)
+    }
+  }
+
+  line.sort()
+  (line[line.size / 4 - 1], line[line.size / 2 - 1], line[line.size * 3 / 4 - 1], cap)
+}
+
+test "a range agrees with a plain model" (advertisers: Advertisers) {
+  (min_employers, share) = each((2, 100), (2, 50), (3, 40), (4, 25), (5, 20))
+  employers = as_salaries(advertisers)
+  found = range_of(offers_of(employers), Method { min_employers, max_share_percent: share })
+  if employers.size < min_employers {
+    expect found is none
+  } else {
+    expect found.map(it => (it.lower, it.middle, it.upper, it.cap)) == model(employers, share)
+  }
+}
+
+test "one employer can't drag a figure outside of what the others offer" (
+  advertisers: Advertisers,
+  flood: u8,
+) {
+  others = as_salaries(advertisers).map(salaries => salaries.map(salary => Salary(salary + 100)))
+  outlier = List.filled(Int(flood) + 1, Salary(each(1, 1_000_000)))
+  (lower, _, upper) = figures(others + [outlier]) else return
+  expect 101 <= lower and upper <= 112
+}
