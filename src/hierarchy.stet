@@ -22,3 +22,21 @@ pub type Name = Text where not it.is_blank() and it.size <= 200, "must have 1 to
 pub data Node { name: Name, parent: Code? = none }
 
 pub const max_levels = 10
+
+// A copy of one tree, as it was when a guide was drafted.
+pub data Hierarchy { nodes: Map<Text, Node> }
+
+pub fn Hierarchy.node(self, code: Str) -> read Node {
+  @nodes.get(code) else panic("the code is in the hierarchy")
+}
+
+// The code, its parent, and so on up to its root.
+pub fn Hierarchy.lineage(self, code: Str) -> List<Text> {
+  var codes: List<Text> = [code]
+  while @node(codes[codes.size - 1]).parent is some(parent) {
+    if codes.size >= max_levels { panic("the routes refuse a cycle or a deeper tree") }
+    codes.push(parent)
+  }
+
+  codes
+}

@@ -1,0 +1,117 @@
+import ./hierarchy { Hierarchy, Node }
+
+fn tree(nodes: [(Str, Str?)]) -> Hierarchy {
+  var found = Map<Text, Node>()
+  for (code, parent) in nodes { found[code] = Node { name: code, parent } }
+  Hierarchy { nodes: found }
+}
+
+fn board() -> Classification {
+  Classification {
+    occupations: tree([
+      ("health", none),
+      ("nurse", "health"),
+      ("carer", "health"),
+      ("surveyor", none),
+    ]),
+    regions: tree([
+      ("au", none),
+      ("wa", "au"),
+      ("perth", "wa"),
+      ("outback", "wa"),
+      ("sydney", "au"),
+    ]),
+  }
+}
+
+type Occupation = health | nurse | carer | surveyor
+type Region = au | wa | perth | outback | sydney
+type Employer = Int where 0 <= it <= 5
+type Thousands = Int where 50 <= it <= 60
+data Ad { occupation: Occupation, region: Region, employer: Employer, thousands: Thousands = 50 }
+
+fn group(occupation: Occupation, region: Region) -> Group {
+  Group { occupation: occupation.name, region: region.name }
+}
+
+fn Ad.offer(self) -> Offer { Offer { employer: @employer, salary: @thousands * 1_000 } }
+
+fn jobs_of(ads: [Ad]) -> Jobs {
+  var jobs = Map<Group, List<Offer>>()
+  for ad in ads {
+    jobs.get_or_insert(group(ad.occupation, ad.region), []).push(ad.offer())
+  }
+
+  jobs
+}
+
+const three = Method { min_employers: 3, max_share_percent: 40 }
+
+fn guide_of(ads: [Ad]) -> Guide { draft(three, board(), jobs_of(ads)) }
+
+fn from_each(occupation: Occupation, region: Region, employers: [Employer]) -> List<Ad> {
+  employers.map(employer => Ad { occupation, region, employer })
+}
+
+test "a thin group is widened only as far as it has to be" {
+  ads = from_each(:surveyor, :outback, [0]) + from_each(:surveyor, :perth, [1, 2, 3])
+  guide = guide_of(ads + from_each(:surveyor, :sydney, [4]))
+  expect guide.figure(group(:surveyor, :perth))?.scope == group(:surveyor, :perth)
+  expect guide.figure(group(:surveyor, :outback))?.scope == group(:surveyor, :wa)
+  expect guide.figure(group(:surveyor, :sydney))?.scope == group(:surveyor, :au)
+  expect guide.figure(group(:nurse, :perth)) is none
+}
+
+test "the region is widened before the occupation" {
+  ads = from_each(:nurse, :sydney, [0, 1, 2]) + from_each(:health, :perth, [3, 4, 5])
+  expect guide_of(ads).figure(group(:nurse, :perth))?.scope == group(:nurse, :au)
+  expect guide_of(ads).figure(group(:carer, :perth))?.scope == group(:health, :perth)
+}
+
+test "an employer that advertises in several regions counts once in their pool" {
+  ads = from_each(:nurse, :perth, [0, 1]) + from_each(:nurse, :sydney, [0, 1])
+  expect guide_of(ads).figure(group(:nurse, :au)) is none
+}
+
+// The same trees as `board` has, written out by hand.
+table occupations_above(occupation: Occupation) -> List<Occupation> {
+  :health   => [:health]
+  :nurse    => [:nurse, :health]
+  :carer    => [:carer, :health]
+  :surveyor => [:surveyor]
+}
+
+table regions_above(region: Region) -> List<Region> {
+  :au      => [:au]
+  :wa      => [:wa, :au]
+  :perth   => [:perth, :wa, :au]
+  :outback => [:outback, :wa, :au]
+  :sydney  => [:sydney, :au]
+}
+
+fn Ad.is_in(self, occupation: Occupation, region: Region) -> Bool {
+  occupations_above(@occupation).has(occupation) and regions_above(@region).has(region)
+}
+
+// The quartiles themselves have a model in ranges.tests. This one is of what goes into them.
+fn model_figure(ads: [Ad], occupation: Occupation, region: Region) -> Figure? {
+  for wider_occupation in occupations_above(occupation) {
+    for wider_region in regions_above(region) {
+      inside = ads.filter(ad => ad.is_in(wider_occupation, wider_region))
+      if Set.of(inside.map(ad => ad.employer)).size < 3 { continue }
+      range = ranges.range_of(inside.map(ad => ad.offer()), three) else panic("there are enough")
+      return Figure { scope: group(wider_occupation, wider_region), range }
+    }
+  }
+
+  none
+}
+
+test "every figure agrees with a plain model" (ads: List<Ad>) {
+  guide = guide_of(ads)
+  for occupation in Occupation.all {
+    for region in Region.all {
+      expect guide.figure(group(occupation, region)) == model_figure(ads, occupation, region)
+    }
+  }
+}
