@@ -11,6 +11,7 @@ import server/saved_state
 import ./access { Role }
 import ./accounts
 import ./advertisement_routes
+import ./edition_routes
 import ./hierarchy_routes
 import ./state { database }
 
@@ -18,6 +19,7 @@ fn add_routes(edit router: http.Router<Text>) {
   accounts.add_routes(edit router)
   hierarchy_routes.add_routes(edit router)
   advertisement_routes.add_routes(edit router)
+  edition_routes.add_routes(edit router)
   router.health("/healthz", () => true)
 }
 

@@ -73,3 +73,25 @@ pub fn batch_of(ads: [Ad]) -> Text {
 pub fn load(client: TestClient, ads: [Ad]) -> Reply {
   client.post("/advertisements", batch_of(ads))
 }
+
+// Loads an advertisement for each salary, from the employers a, b, c and so on.
+pub fn advertise(client: TestClient, occupation: Str, region: Str, year: Int, salaries: [Int]) {
+  ads = List.filled_by(salaries.size, at => Ad {
+    id: "{occupation}-{region}-{year}-{at}",
+    employer: "abcdefg"[at % 7..at % 7 + 1],
+    occupation,
+    region,
+    posted_on: "{year}-06-01",
+    salary: salaries[at],
+  })
+
+  expect load(client, ads).status() == 200
+}
+
+pub const five_salaries: List<Int> = [70_000, 80_000, 90_000, 100_000, 110_000]
+pub const new_edition = `{"title":"Salary Guide","year":2026}`
+
+// Drafts an edition for 2026, and returns its path.
+pub fn drafted(client: TestClient) -> Text {
+  "/editions/{client.post("/editions", new_edition).text_at("id")}"
+}

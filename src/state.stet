@@ -2,7 +2,8 @@
 import time
 import server/saved_state { Tx }
 import server/store
-import ./hierarchy { Code, Kind, Node }
+import ./guide { Guide }
+import ./hierarchy { Code, Kind, Name, Node }
 import ./pay { Pay }
 
 // The name of the node's Kind, and its code.
@@ -41,15 +42,25 @@ pub AdvertisementIndexes is store.Indexes<Text, Advertisement> {
   }
 }
 
+pub data Edition { title: Name, year: Int, drafted_at: Moment }
+
 pub type State {
   pub nodes: store.Table<NodeKey, Node, store.InMemory, NodeIndexes> = store.Table(),
 
   // By the job board's own id.
   pub advertisements: store.Table<Text, Advertisement, store.InMemory, AdvertisementIndexes> =
     store.Table(),
+
+  // An edition and its guide have the same id. The guide is large, so it has a row of its own.
+  pub editions: store.Table<Text, Edition> = store.Table(),
+  pub guides: store.Table<Text, Frozen<Guide>> = store.Table(),
 }
 
 pub State is store.Tables
+
+pub fn State.guide_of(self, id: Str) -> Frozen<Guide> {
+  @guides.get(id) else panic("each edition has a guide")
+}
 
 pub const database = saved_state.Database<State>.new()
 
@@ -58,7 +69,7 @@ pub State is saved_state.Stored {
 
   fn rules(before: State, after: State, edit tx: Tx) {
     // A new table won't compile until it's listed here.
-    State { nodes, advertisements } = after
+    State { nodes, advertisements, editions, guides } = after
 
     parents_exist = nodes.all_changes(before.nodes, (key, _, changed) => match changed {
       some(node) => node.parent is not some(parent) or nodes.has((key.0, parent))
@@ -77,5 +88,9 @@ pub State is saved_state.Stored {
     })
 
     tx.guard_rule("an advertisement's codes are defined", codes_exist and used_nodes_stay)
+
+    paired = editions.all_changes(before.editions, (id, _, _) => editions.has(id) == guides.has(id))
+      and guides.all_changes(before.guides, (id, _, _) => editions.has(id) == guides.has(id))
+    tx.guard_rule("each edition has a guide", paired)
   }
 }

@@ -1,0 +1,82 @@
+// The routes that draft and list editions.
+import error
+import json { Json }
+import server/http { Created, Reply, Request, Response }
+import server/verbs { Verbs }
+import ./access { Analyst }
+import ./drafting
+import ./guide { Guide }
+import ./hierarchy { Name }
+import ./paging { Page, Wanted }
+import ./ranges { Method }
+import ./state { database, Edition }
+
+pub fn add_routes(edit router: http.Router<Text>) {
+  router.read("GET /editions", list)
+  router.read("GET /editions/:id", show)
+  router.write("DELETE /editions/:id", discard)
+
+  // A draft reads a whole year's advertisements.
+  router.with(http.Options { cpu: 60s, time_limit: 5m, memory: 2 << 30 }, group => {
+    group.write("POST /editions", draft)
+  })
+}
+
+data EditionView {
+  id: Text,
+  title: Text,
+  year: Int,
+  method: Method,
+  drafted_at: Moment,
+  ranges: Int,
+}
+
+EditionView is Json { writes_null = true }
+
+fn view(id: Str, edition: Edition, content: Guide) -> EditionView {
+  Edition { title, year, drafted_at } = edition
+  EditionView { id, title, year, method: content.method, drafted_at, ranges: content.ranges.size }
+}
+
+type Year = Int where 1 <= it <= 9_999
+data NewEdition is Json { title: Name, year: Year, method: Method = Method {} }
+
+// The guide is worked out from one moment's data, and outside of the change so that other writers
+// don't wait for it. A draft is never recalculated, so an editor releases just what they reviewed.
+fn draft(analyst: Analyst, request: Request, new: NewEdition) -> Response {
+  content = database.read(request, state => Frozen.of(drafting.draft(state, new.year, new.method)))
+  database.write(request, analyst.caller, (state, tx) => {
+    if content.ranges.is_empty() {
+      fail error.conflict("No group has enough employers in that year.", code: "too_few_employers")
+    }
+
+    id = tx.new_id()
+    edition = Edition { title: new.title, year: new.year, drafted_at: tx.now }
+    state.editions.insert(id, edition)
+    state.guides.insert(id, content)
+    Created(view(id, edition, content)).respond()
+  })
+}
+
+fn list(_: Analyst, request: Request, wanted: Wanted) -> Page<EditionView> {
+  database.read(request, state => {
+    page = state.editions.all()
+      .reversed()
+      .page(wanted.from, wanted.limit, (id, edition) => { view(id, edition, state.guide_of(id)) })
+
+    Page { items: page.items, next: page.next }
+  })
+}
+
+fn show(_: Analyst, request: Request, id: Str) -> EditionView {
+  database.read(request, state => view(id, error.found(state.editions.get(id)), state.guide_of(id)))
+}
+
+fn discard(analyst: Analyst, request: Request, id: Str) -> Response {
+  database.write(request, analyst.caller, (state, _) => {
+    if not state.editions.has(id) { fail error.not_found() }
+    state.editions.remove(id)
+    state.guides.remove(id)
+    http.empty(204)
+  })
+}
