@@ -12,6 +12,7 @@ import ./access { Role }
 import ./accounts
 import ./advertisement_routes
 import ./edition_routes
+import ./figure_routes
 import ./hierarchy_routes
 import ./state { database }
 
@@ -20,6 +21,7 @@ fn add_routes(edit router: http.Router<Text>) {
   hierarchy_routes.add_routes(edit router)
   advertisement_routes.add_routes(edit router)
   edition_routes.add_routes(edit router)
+  figure_routes.add_routes(edit router)
   router.health("/healthz", () => true)
 }
 

@@ -13,7 +13,7 @@ pub data Method is Json { min_employers: EmployerCount = 5, max_share_percent: P
 // One advertisement. Employers that have an owner in common have the same number.
 pub data Offer { employer: Int, salary: Salary }
 
-pub data Range {
+pub data Range is Json {
   lower: Salary,
   middle: Salary,
   upper: Salary,

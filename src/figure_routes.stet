@@ -1,0 +1,63 @@
+// The routes that read an edition's figures.
+import error
+import json { Json }
+import server/http { Request }
+import server/verbs { Verbs }
+import ./access { Analyst }
+import ./groups { Group }
+import ./guide { Guide }
+import ./hierarchy { Hierarchy }
+import ./paging { Page, Wanted }
+import ./ranges { Range }
+import ./scopes { NamedGroup, Scope }
+import ./state { database }
+
+pub fn add_routes(edit router: http.Router<Text>) {
+  router.read("GET /editions/:id/figures", list)
+  router.read("GET /editions/:id/figures/:occupation/:region", show)
+}
+
+// `scope` and `range` are both null if the group is too thin however far it's widened.
+data FigureView { group: NamedGroup, scope: Scope?, range: Range? }
+FigureView is Json { writes_null = true }
+
+fn view(content: Guide, group: Group) -> FigureView {
+  figure = content.figure(group)
+  FigureView {
+    group: scopes.named(content.classification, group),
+    scope: figure.map(found => scopes.describe(content.classification, group, found.scope)),
+    range: figure?.range,
+  }
+}
+
+fn show(_: Analyst, request: Request, id: Str, occupation: Str, region: Str) -> FigureView {
+  database.read(request, state => {
+    content = error.found(state.guides.get(id))
+    group = Group { occupation, region }
+    if not content.classification.has(group) { fail error.not_found() }
+    view(content, group)
+  })
+}
+
+data Filter is http.Query { occupation: Text?, region: Text? }
+
+// Lists each occupation in each region, in the order of their codes.
+fn list(_: Analyst, request: Request, id: Str, filter: Filter, wanted: Wanted) -> Page<FigureView> {
+  database.read(request, state => {
+    content = error.found(state.guides.get(id))
+    occupations = chosen_codes(content.classification.occupations, filter.occupation)
+    regions = chosen_codes(content.classification.regions, filter.region)
+    paging.by_position(wanted, occupations.size * regions.size, at => {
+      view(content, Group {
+        occupation: occupations[at / regions.size],
+        region: regions[at % regions.size],
+      })
+    })
+  })
+}
+
+fn chosen_codes(tree: Hierarchy, only: Text?) -> List<Text> {
+  code = only else return tree.nodes.keys()
+  if not tree.nodes.has(code) { fail error.not_found() }
+  [code]
+}

@@ -1,0 +1,31 @@
+// How a reply says which group was asked about, and which group its numbers describe.
+import json { Json }
+import ./groups { Classification, Group }
+
+pub data Named { code: Text, name: Text }
+pub data NamedGroup is Json { occupation: Named, region: Named }
+
+pub fn named(classification: Classification, group: Group) -> NamedGroup {
+  Group { occupation, region } = group
+  NamedGroup {
+    occupation: Named { code: occupation, name: classification.occupations.node(occupation).name },
+    region: Named { code: region, name: classification.regions.node(region).name },
+  }
+}
+
+fn NamedGroup.words(self) -> Text { "{@occupation.name} in {@region.name}" }
+
+// `statement` is a caption, ready to print beside the numbers.
+pub data Scope is Json { occupation: Named, region: Named, pooled: Bool, statement: Text }
+
+pub fn describe(classification: Classification, asked: Group, used: Group) -> Scope {
+  group = named(classification, used)
+  pooled = used != asked
+  statement = if pooled {
+    "Describes {group.words()}, as too few employers advertised for {named(classification, asked).words()}."
+  } else {
+    "Describes {group.words()}."
+  }
+
+  Scope { occupation: group.occupation, region: group.region, pooled, statement }
+}
