@@ -1,7 +1,10 @@
 // Who may do what. The roles form a ladder, so each may do all that the ones below it may.
+import error
 import json { Json }
 import server/http
 import server/verbs
+import ./guide { Guide }
+import ./state { Edition, State }
 
 const analyst_rank = 1
 const editor_rank = 2
@@ -16,6 +19,25 @@ pub table Role | rank: Int {
 pub Role is Json
 
 pub type Analyst = verbs.HasRole<Text, analyst_rank>
+pub type Editor = verbs.HasRole<Text, editor_rank>
 
 // The library's "staff", who manage accounts, are our admins. main.stet sets their rank.
 pub type Admin = http.Staff<Text>
+
+// A member of the public, or one of the staff.
+pub type Reader = http.IfSignedIn<Text>
+
+fn sees_drafts(reader: Reader) -> Bool {
+  reader.caller is some(caller) and caller.role >= analyst_rank
+}
+
+pub fn may_see(reader: Reader, edition: Edition) -> Bool {
+  edition.is_released() or sees_drafts(reader)
+}
+
+// To the public, a draft gets 404 as if it didn't exist.
+pub fn open_edition(state: State, reader: Reader, id: Str) -> (Edition, Frozen<Guide>) {
+  edition = error.found(state.editions.get(id))
+  if not may_see(reader, edition) { fail error.not_found() }
+  (edition, state.guide_of(id))
+}

@@ -1,20 +1,21 @@
-// The routes that draft and list editions.
+// The routes that draft, release and list editions.
 import error
 import json { Json }
 import server/http { Created, Reply, Request, Response }
 import server/verbs { Verbs }
-import ./access { Analyst }
+import ./access { Analyst, Editor, Reader }
 import ./drafting
 import ./guide { Guide }
 import ./hierarchy { Name }
 import ./paging { Page, Wanted }
 import ./ranges { Method }
-import ./state { database, Edition }
+import ./state { database, Edition, State }
 
 pub fn add_routes(edit router: http.Router<Text>) {
   router.read("GET /editions", list)
   router.read("GET /editions/:id", show)
   router.write("DELETE /editions/:id", discard)
+  router.write("POST /editions/:id/release", release)
 
   // A draft reads a whole year's advertisements.
   router.with(http.Options { cpu: 60s, time_limit: 5m, memory: 2 << 30 }, group => {
@@ -28,14 +29,23 @@ data EditionView {
   year: Int,
   method: Method,
   drafted_at: Moment,
+  released_at: Moment?,
   ranges: Int,
 }
 
 EditionView is Json { writes_null = true }
 
 fn view(id: Str, edition: Edition, content: Guide) -> EditionView {
-  Edition { title, year, drafted_at } = edition
-  EditionView { id, title, year, method: content.method, drafted_at, ranges: content.ranges.size }
+  Edition { title, year, drafted_at, released_at } = edition
+  EditionView {
+    id,
+    title,
+    year,
+    method: content.method,
+    drafted_at,
+    released_at,
+    ranges: content.ranges.size,
+  }
 }
 
 type Year = Int where 1 <= it <= 9_999
@@ -58,23 +68,44 @@ fn draft(analyst: Analyst, request: Request, new: NewEdition) -> Response {
   })
 }
 
-fn list(_: Analyst, request: Request, wanted: Wanted) -> Page<EditionView> {
+fn list(reader: Reader, request: Request, wanted: Wanted) -> Page<EditionView> {
   database.read(request, state => {
-    page = state.editions.all()
-      .reversed()
-      .page(wanted.from, wanted.limit, (id, edition) => { view(id, edition, state.guide_of(id)) })
+    newest_first = state.editions.all().reversed()
+    page = newest_first.page(wanted.from, wanted.limit, (id, edition) => {
+      if access.may_see(reader, edition) { view(id, edition, state.guide_of(id)) } else { none }
+    })
 
     Page { items: page.items, next: page.next }
   })
 }
 
-fn show(_: Analyst, request: Request, id: Str) -> EditionView {
-  database.read(request, state => view(id, error.found(state.editions.get(id)), state.guide_of(id)))
+fn show(reader: Reader, request: Request, id: Str) -> EditionView {
+  database.read(request, state => {
+    (edition, content) = access.open_edition(state, reader, id)
+    view(id, edition, content)
+  })
+}
+
+fn find_draft(state: State, id: Str) -> Edition {
+  edition = error.found(state.editions.get(id))
+  if edition.is_released() {
+    fail error.conflict("It has been released.", code: "released")
+  }
+
+  edition
+}
+
+fn release(editor: Editor, request: Request, id: Str) -> Response {
+  database.write(request, editor.caller, (state, tx) => {
+    edition = Edition { ..find_draft(state, id), released_at: tx.now }
+    state.editions.put(id, edition)
+    http.json_of(200, view(id, edition, state.guide_of(id)))
+  })
 }
 
 fn discard(analyst: Analyst, request: Request, id: Str) -> Response {
   database.write(request, analyst.caller, (state, _) => {
-    if not state.editions.has(id) { fail error.not_found() }
+    _ = find_draft(state, id)
     state.editions.remove(id)
     state.guides.remove(id)
     http.empty(204)

@@ -1,5 +1,6 @@
-import server/scenarios
-import ./scenes { advertise, define, drafted, five_salaries, new_edition, with_board }
+import tasks
+import server/scenarios { anonymous, power_loss, start }
+import ./scenes { advertise, define, drafted, five_salaries, hire, new_edition, with_board }
 
 with scenarios
 
@@ -47,5 +48,57 @@ test "a draft may have its own method, if the shares can add up" {
 
     body = new_edition.replace("2026", `2026,"method":` + method)
     expect ann.post("/editions", body).status() == status
+  })
+}
+
+test "the public sees an edition once an editor has released it" {
+  with_board(ann => {
+    advertise(ann, "nurse", "perth", 2026, five_salaries)
+    (edition, eve, public) = (drafted(ann), hire("eve", "editor"), anonymous())
+    paths = [edition, "{edition}/figures", "{edition}/figures/nurse/perth"]
+    expect public.post("{edition}/release", "").status() == 401
+    expect ann.post("{edition}/release", "").status() == 403
+    expect paths.all(path => public.get(path).status() == 404)
+    expect public.get("/editions").int_at("items.size") == 0
+
+    expect eve.post("{edition}/release", "").is_time_near("released_at", 0s)
+    expect paths.all(path => public.get(path).body == ann.get(path).body)
+    expect public.get("/editions").int_at("items.size") == 1
+  })
+}
+
+test "an editor releases what was drafted, and nothing changes it afterward" {
+  with_board(ann => {
+    advertise(ann, "nurse", "perth", 2026, five_salaries)
+    (edition, eve) = (drafted(ann), hire("eve", "editor"))
+    reviewed = eve.get("{edition}/figures").body
+    advertise(ann, "nurse", "outback", 2026, five_salaries)
+    released = eve.post("{edition}/release", "").body
+
+    advertise(ann, "nurse", "perth", 2026, [1, 2, 3, 4, 5, 6, 7])
+    expect ann.delete("/advertisements/nurse-perth-2026-0").status() == 204
+    expect define(ann, "regions", ["perth < sydney", "darwin < au"]).status() == 200
+    expect define(ann, "employers", ["a < b"]).status() == 200
+    expect ann.delete("/hierarchies/occupations/carer").status() == 204
+    expect eve.delete(edition).text_at("error") == "released"
+    expect eve.post("{edition}/release", "").text_at("error") == "released"
+    expect eve.get("{drafted(ann)}/figures").body != reviewed
+
+    power_loss()
+    start([])
+    expect anonymous().get(edition).body == released
+    expect anonymous().get("{edition}/figures").body == reviewed
+  })
+}
+
+test "when a release races with a discard, only one succeeds" {
+  with_board(ann => {
+    advertise(ann, "nurse", "perth", 2026, five_salaries)
+    (edition, eve) = (drafted(ann), hire("eve", "editor"))
+    statuses = simulate(only: [], () => tasks.map_index(2, i => {
+      if i == 0 { eve.post("{edition}/release", "").status() } else { ann.delete(edition).status() }
+    }))
+
+    expect (statuses, anonymous().get(edition).status()) is ([200, 409], 200) | ([404, 204], 404)
   })
 }

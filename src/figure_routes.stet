@@ -3,7 +3,7 @@ import error
 import json { Json }
 import server/http { Request }
 import server/verbs { Verbs }
-import ./access { Analyst }
+import ./access { Reader }
 import ./groups { Group }
 import ./guide { Guide }
 import ./hierarchy { Hierarchy }
@@ -30,9 +30,9 @@ fn view(content: Guide, group: Group) -> FigureView {
   }
 }
 
-fn show(_: Analyst, request: Request, id: Str, occupation: Str, region: Str) -> FigureView {
+fn show(reader: Reader, request: Request, id: Str, occupation: Str, region: Str) -> FigureView {
   database.read(request, state => {
-    content = error.found(state.guides.get(id))
+    (_, content) = access.open_edition(state, reader, id)
     group = Group { occupation, region }
     if not content.classification.has(group) { fail error.not_found() }
     view(content, group)
@@ -42,9 +42,15 @@ fn show(_: Analyst, request: Request, id: Str, occupation: Str, region: Str) -> 
 data Filter is http.Query { occupation: Text?, region: Text? }
 
 // Lists each occupation in each region, in the order of their codes.
-fn list(_: Analyst, request: Request, id: Str, filter: Filter, wanted: Wanted) -> Page<FigureView> {
+fn list(
+  reader: Reader,
+  request: Request,
+  id: Str,
+  filter: Filter,
+  wanted: Wanted,
+) -> Page<FigureView> {
   database.read(request, state => {
-    content = error.found(state.guides.get(id))
+    (_, content) = access.open_edition(state, reader, id)
     occupations = chosen_codes(content.classification.occupations, filter.occupation)
     regions = chosen_codes(content.classification.regions, filter.region)
     paging.by_position(wanted, occupations.size * regions.size, at => {

@@ -2,6 +2,7 @@
 import time
 import server/saved_state { Tx }
 import server/store
+import ./access { Role }
 import ./guide { Guide }
 import ./hierarchy { Code, Kind, Name, Node }
 import ./pay { Pay }
@@ -42,7 +43,9 @@ pub AdvertisementIndexes is store.Indexes<Text, Advertisement> {
   }
 }
 
-pub data Edition { title: Name, year: Int, drafted_at: Moment }
+pub data Edition { title: Name, year: Int, drafted_at: Moment, released_at: Moment? = none }
+
+pub fn Edition.is_released(self) -> Bool { @released_at is not none }
 
 pub type State {
   pub nodes: store.Table<NodeKey, Node, store.InMemory, NodeIndexes> = store.Table(),
@@ -92,5 +95,20 @@ pub State is saved_state.Stored {
     paired = editions.all_changes(before.editions, (id, _, _) => editions.has(id) == guides.has(id))
       and guides.all_changes(before.guides, (id, _, _) => editions.has(id) == guides.has(id))
     tx.guard_rule("each edition has a guide", paired)
+
+    releases_stay = editions.all_old_rows(before.editions, edition => not edition.is_released())
+    tx.guard_rule("a released edition never changes", releases_stay)
+
+    guides_stay = guides.all_changes(before.guides, (_, old_guide, new_guide) => {
+      old_guide is none or new_guide is none
+    })
+
+    tx.guard_rule("a guide is never edited", guides_stay)
+
+    by_editor = editions.all_changes(before.editions, (_, _, changed) => {
+      changed?.released_at is none or tx.role >= Role.editor.rank
+    })
+
+    tx.guard_rule("only an editor releases an edition", by_editor)
   }
 }
