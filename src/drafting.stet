@@ -5,14 +5,21 @@ import ./hierarchy { Hierarchy, Kind }
 import ./ranges { Method, Offer }
 import ./state { State }
 
-pub fn draft(state: State, year: Int, method: Method) -> Guide {
+// Both years are read with today's hierarchies and the same method, so neither can pass for a
+// change in pay.
+pub fn draft(state: State, base_year: Int, year: Int, method: Method) -> Guide {
   classification = Classification {
     occupations: hierarchy_of(state, :occupations),
     regions: hierarchy_of(state, :regions),
   }
 
   owners = number_by_owner(hierarchy_of(state, :employers))
-  guide.draft(method, classification, jobs_in(state, year, owners))
+  guide.draft(
+    method,
+    classification,
+    jobs_in(state, base_year, owners),
+    jobs_in(state, year, owners),
+  )
 }
 
 fn hierarchy_of(state: State, kind: Kind) -> Hierarchy {

@@ -17,7 +17,7 @@ pub fn add_routes(edit router: http.Router<Text>) {
   router.write("DELETE /editions/:id", discard)
   router.write("POST /editions/:id/release", release)
 
-  // A draft reads a whole year's advertisements.
+  // A draft reads two whole years' advertisements.
   router.with(http.Options { cpu: 60s, time_limit: 5m, memory: 2 << 30 }, group => {
     group.write("POST /editions", draft)
   })
@@ -27,41 +27,59 @@ data EditionView {
   id: Text,
   title: Text,
   year: Int,
+  base_year: Int,
   method: Method,
   drafted_at: Moment,
   released_at: Moment?,
   ranges: Int,
+  basket_jobs: Int,
 }
 
 EditionView is Json { writes_null = true }
 
 fn view(id: Str, edition: Edition, content: Guide) -> EditionView {
-  Edition { title, year, drafted_at, released_at } = edition
+  Edition { title, year, base_year, drafted_at, released_at } = edition
   EditionView {
     id,
     title,
     year,
+    base_year,
     method: content.method,
     drafted_at,
     released_at,
     ranges: content.ranges.size,
+    basket_jobs: content.basket.size,
   }
 }
 
 type Year = Int where 1 <= it <= 9_999
-data NewEdition is Json { title: Name, year: Year, method: Method = Method {} }
+
+data NewEdition is Json {
+  title: Name,
+  year: Year,
+  base_year: Year? = none,
+  method: Method = Method {},
+}
 
 // The guide is worked out from one moment's data, and outside of the change so that other writers
 // don't wait for it. A draft is never recalculated, so an editor releases just what they reviewed.
 fn draft(analyst: Analyst, request: Request, new: NewEdition) -> Response {
-  content = database.read(request, state => Frozen.of(drafting.draft(state, new.year, new.method)))
+  base_year = new.base_year else (new.year - 1)
+  if base_year >= new.year {
+    fail error.with_field(error.bad_request("must be before the year"), "base_year")
+  }
+
+  content = database.read(request, state => {
+    Frozen.of(drafting.draft(state, base_year, new.year, new.method))
+  })
+
   database.write(request, analyst.caller, (state, tx) => {
     if content.ranges.is_empty() {
       fail error.conflict("No group has enough employers in that year.", code: "too_few_employers")
     }
 
     id = tx.new_id()
-    edition = Edition { title: new.title, year: new.year, drafted_at: tx.now }
+    edition = Edition { title: new.title, year: new.year, base_year, drafted_at: tx.now }
     state.editions.insert(id, edition)
     state.guides.insert(id, content)
     Created(view(id, edition, content)).respond()

@@ -102,3 +102,14 @@ test "when a release races with a discard, only one succeeds" {
     expect (statuses, anonymous().get(edition).status()) is ([200, 409], 200) | ([404, 204], 404)
   })
 }
+
+test "the base year is the one before, unless a draft names an earlier one" {
+  with_board(ann => {
+    for year in [2024, 2026] { advertise(ann, "nurse", "perth", year, five_salaries) }
+    usual = ann.post("/editions", new_edition)
+    expect usual.int_at("base_year") == 2025 and usual.int_at("basket_jobs") == 0
+    earlier = ann.post("/editions", `{"title":"Guide","year":2026,"base_year":2024}`)
+    expect earlier.int_at("base_year") == 2024 and earlier.int_at("basket_jobs") == 1
+    expect ann.post("/editions", `{"title":"Guide","year":2026,"base_year":2026}`).status() == 400
+  })
+}

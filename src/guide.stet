@@ -1,16 +1,31 @@
 // The content of an edition. It has its own copy of everything that its figures depend on, so
 // nothing that's loaded or reorganized later can reach it.
 import ./groups { Classification, Group }
+import ./mix { BasketJob, Change }
 import ./ranges { Method, Offer, Range }
 
 // One year's offers, by job.
 pub type Jobs = Map<Group, List<Offer>>
 
 // Only the groups that have enough employers are stored. Any other figure is found by widening.
-pub data Guide { method: Method, classification: Classification, ranges: Map<Group, Range> }
+pub data Guide {
+  method: Method,
+  classification: Classification,
+  ranges: Map<Group, Range>,
+  basket: List<BasketJob>,
+  changes: Map<Group, Change>,
+}
 
-pub fn draft(method: Method, classification: Classification, jobs: Jobs) -> Guide {
-  Guide { method, classification, ranges: ranges_by_group(method, classification, jobs) }
+pub fn draft(method: Method, classification: Classification, base_jobs: Jobs, jobs: Jobs) -> Guide {
+  basket = basket_of(method, base_jobs, jobs)
+  changes = changes_by_group(classification, basket)
+  Guide {
+    method,
+    classification,
+    ranges: ranges_by_group(method, classification, jobs),
+    basket,
+    changes,
+  }
 }
 
 fn ranges_by_group(
@@ -29,6 +44,27 @@ fn ranges_by_group(
   found
 }
 
+fn basket_of(method: Method, base_jobs: Jobs, jobs: Jobs) -> List<BasketJob> {
+  var basket = List<BasketJob>()
+  for job, offers in jobs {
+    base = ranges.range_of(base_jobs.get(job) else continue, method) else continue
+    current = ranges.range_of(offers, method) else continue
+    basket.push(BasketJob { job, base, current })
+  }
+
+  basket.sort_by(entry => (entry.job.occupation[..], entry.job.region[..]))
+  basket
+}
+
+fn changes_by_group(classification: Classification, basket: [BasketJob]) -> Map<Group, Change> {
+  var found = Map<Group, Change>()
+  for group, members in classification.gather(basket.map(entry => entry.job)) {
+    found[group] = mix.compare(members.map(at => basket[at]))
+  }
+
+  found
+}
+
 // A range, and the group whose advertisements it describes.
 pub data Figure { scope: Group, range: Range }
 
@@ -36,6 +72,18 @@ pub data Figure { scope: Group, range: Range }
 pub fn Guide.figure(self, group: Group) -> Figure? {
   for scope in @classification.widenings(group) {
     if @ranges.get(scope) is some(range) { return Figure { scope, range } }
+  }
+
+  none
+}
+
+// A change since the base year, and the group whose jobs it describes.
+pub data Comparison { scope: Group, change: Change }
+
+// Returns none if the group has no job in the basket however far it's widened.
+pub fn Guide.comparison(self, group: Group) -> Comparison? {
+  for scope in @classification.widenings(group) {
+    if @changes.get(scope) is some(change) { return Comparison { scope, change } }
   }
 
   none

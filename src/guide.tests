@@ -47,7 +47,7 @@ fn jobs_of(ads: [Ad]) -> Jobs {
 
 const three = Method { min_employers: 3, max_share_percent: 40 }
 
-fn guide_of(ads: [Ad]) -> Guide { draft(three, board(), jobs_of(ads)) }
+fn guide_of(ads: [Ad]) -> Guide { draft(three, board(), Map(), jobs_of(ads)) }
 
 fn from_each(occupation: Occupation, region: Region, employers: [Employer]) -> List<Ad> {
   employers.map(employer => Ad { occupation, region, employer })
@@ -113,5 +113,49 @@ test "every figure agrees with a plain model" (ads: List<Ad>) {
     for region in Region.all {
       expect guide.figure(group(occupation, region)) == model_figure(ads, occupation, region)
     }
+  }
+}
+
+fn compared(base_ads: [Ad], ads: [Ad], asked: Group) -> Comparison? {
+  draft(three, board(), jobs_of(base_ads), jobs_of(ads)).comparison(asked)
+}
+
+fn paying(thousands: Thousands, ads: [Ad]) -> List<Ad> { ads.map(ad => Ad { ..ad, thousands }) }
+
+test "a job that's thin in either year is left out of the mix" {
+  perth = from_each(:nurse, :perth, [0, 1, 2])
+  (thin, thick) = (from_each(:nurse, :outback, [3, 4]), from_each(:nurse, :outback, [3, 4, 5]))
+  (before, after) = each((thin, thick), (thick, thin), (List<Ad>(), thick), (thick, List<Ad>()))
+  found = compared(perth + before, paying(51, perth) + paying(60, after), group(:nurse, :outback))
+  expect found?.scope == group(:nurse, :wa)
+  expect found?.change.jobs == 1 and found?.change.from_pay() == 1_000
+}
+
+test "one employer's flood of a job doesn't move the mix" {
+  ads = from_each(:nurse, :perth, [0, 1, 2]) + paying(60, from_each(:nurse, :sydney, [0, 1, 2]))
+  flood = List.filled(500, ads[0])
+  (before, after) = each((ads + flood, ads), (ads, ads + flood))
+  found = compared(before, after, group(:nurse, :au))
+  expect found?.change.base_pay == 55_000 and found?.change.current_pay == 55_000
+}
+
+// Every job is advertised by each employer in `team`, so that a short list fills a basket.
+type Team = Int where 2 <= it <= 5
+
+fn at_fixed_pay(jobs: [(Occupation, Region, Team)], rise: Int) -> List<Ad> {
+  jobs.flat_map(((occupation, region, team)) => {
+    ads = from_each(occupation, region, List.filled_by(team, at => Employer(at)))
+    paying(50 + Int(occupation) + Int(region) + rise, ads)
+  })
+}
+
+test "whichever jobs are advertised, the change in pay is the rise that they all got" (
+  before: List<(Occupation, Region, Team)>,
+  after: List<(Occupation, Region, Team)>,
+) {
+  rise = each(0, 2)
+  (base_ads, ads) = (at_fixed_pay(before, 0), at_fixed_pay(after, rise))
+  for _, change in draft(three, board(), jobs_of(base_ads), jobs_of(ads)).changes {
+    expect change.from_pay() == rise * 1_000
   }
 }

@@ -43,7 +43,13 @@ pub AdvertisementIndexes is store.Indexes<Text, Advertisement> {
   }
 }
 
-pub data Edition { title: Name, year: Int, drafted_at: Moment, released_at: Moment? = none }
+pub data Edition {
+  title: Name,
+  year: Int,
+  base_year: Int,
+  drafted_at: Moment,
+  released_at: Moment? = none,
+}
 
 pub fn Edition.is_released(self) -> Bool { @released_at is not none }
 

@@ -7,7 +7,7 @@ import ./ranges { Method }
 fn empty_guide(min_employers: Int) -> Frozen<Guide> {
   nothing = Hierarchy { nodes: Map() }
   classification = Classification { occupations: nothing, regions: nothing }
-  Frozen.of(guide.draft(Method { min_employers }, classification, Map()))
+  Frozen.of(guide.draft(Method { min_employers }, classification, Map(), Map()))
 }
 
 fn advertisement_in(region: Code) -> Advertisement {
@@ -21,7 +21,7 @@ fn advertisement_in(region: Code) -> Advertisement {
   }
 }
 
-const a_draft = Edition { title: "Guide", year: 2026, drafted_at: Moment.epoch() }
+const a_draft = Edition { title: "Guide", year: 2026, base_year: 2025, drafted_at: Moment.epoch() }
 const a_release = Edition { ..a_draft, released_at: Moment.epoch() }
 
 // Returns the name of the rule that refuses this edit, if any does.

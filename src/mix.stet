@@ -1,0 +1,47 @@
+// Compares two years' pay over a fixed mix of jobs, as a price index does over a fixed basket.
+import ./groups { Group }
+import ./pay { Salary }
+import ./ranges { Range }
+
+// A job that has enough employers of its own in both years. A pooled range won't do here, because
+// it moves when the mix of jobs inside its pool does.
+pub data BasketJob { job: Group, base: Range, current: Range }
+
+// Each pay is an average of the jobs' middle salaries.
+pub data Change {
+  jobs: Int,
+  advertisements: Int,      // This year's advertisements for those jobs.
+  base_pay: Salary,         // The base year's salaries, in the base year's mix.
+  pay_at_base_mix: Salary,  // This year's salaries, in the base year's mix.
+  current_pay: Salary,      // This year's salaries, in this year's mix.
+}
+
+// What the same jobs pay now, less what they paid then.
+pub fn Change.from_pay(self) -> Int { @pay_at_base_mix - @base_pay }
+
+// What comes of different jobs being advertised.
+pub fn Change.from_mix(self) -> Int { @current_pay - @pay_at_base_mix }
+
+pub fn Change.total(self) -> Int { @current_pay - @base_pay }
+
+// A job's part in a mix is its weight after the cap, so that an employer who floods the board with
+// one job can't take over the mix.
+pub fn compare(basket: [BasketJob]) -> Change {
+  require not basket.is_empty()
+
+  base_weight = basket.sum(job => job.base.weight)
+  current_weight = basket.sum(job => job.current.weight)
+  Change {
+    jobs: basket.size,
+    advertisements: basket.sum(job => job.current.advertisements),
+    base_pay: average(basket.sum(job => job.base.weight * job.base.middle), base_weight),
+    pay_at_base_mix: average(basket.sum(job => job.base.weight * job.current.middle), base_weight),
+    current_pay: average(
+      basket.sum(job => job.current.weight * job.current.middle),
+      current_weight,
+    ),
+  }
+}
+
+// To the nearest dollar.
+fn average(total: Int, weight: Int) -> Salary { (total + weight / 2) / weight }
