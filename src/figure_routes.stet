@@ -25,7 +25,9 @@ fn view(content: Guide, group: Group) -> FigureView {
   figure = content.figure(group)
   FigureView {
     group: scopes.named(content.classification, group),
-    scope: figure.map(found => scopes.describe(content.classification, group, found.scope)),
+    scope: figure.map(
+      found => scopes.describe(content.classification, group, found.scope, "too few employers")
+    ),
     range: figure?.range,
   }
 }

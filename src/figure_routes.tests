@@ -25,7 +25,7 @@ test "a pooled figure names the wider group that it describes" {
     expect figure.json_at("scope.region") == `{"code":"wa","name":"WA"}`
     expect figure.json_at("scope.pooled") == "true"
     expect figure.text_at("scope.statement")
-      == "Describes SURVEYOR in WA, as too few employers advertised for SURVEYOR in OUTBACK."
+      == "Describes SURVEYOR in WA, as SURVEYOR in OUTBACK has too few employers."
     expect figure.int_at("range.advertisements") == 7
     expect figure.json_at("range") == ann.get("{edition}/figures/surveyor/wa").json_at("range")
   })

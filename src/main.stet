@@ -11,6 +11,7 @@ import server/saved_state
 import ./access { Role }
 import ./accounts
 import ./advertisement_routes
+import ./comparison_routes
 import ./edition_routes
 import ./figure_routes
 import ./hierarchy_routes
@@ -22,6 +23,7 @@ fn add_routes(edit router: http.Router<Text>) {
   advertisement_routes.add_routes(edit router)
   edition_routes.add_routes(edit router)
   figure_routes.add_routes(edit router)
+  comparison_routes.add_routes(edit router)
   router.health("/healthz", () => true)
 }
 

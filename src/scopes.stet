@@ -18,11 +18,12 @@ fn NamedGroup.words(self) -> Text { "{@occupation.name} in {@region.name}" }
 // `statement` is a caption, ready to print beside the numbers.
 pub data Scope is Json { occupation: Named, region: Named, pooled: Bool, statement: Text }
 
-pub fn describe(classification: Classification, asked: Group, used: Group) -> Scope {
+// `lack` is what the group that was asked about has, if it had to be widened.
+pub fn describe(classification: Classification, asked: Group, used: Group, lack: Str) -> Scope {
   group = named(classification, used)
   pooled = used != asked
   statement = if pooled {
-    "Describes {group.words()}, as too few employers advertised for {named(classification, asked).words()}."
+    "Describes {group.words()}, as {named(classification, asked).words()} has {lack}."
   } else {
     "Describes {group.words()}."
   }

@@ -1,0 +1,101 @@
+// The routes that read an edition's comparisons with its base year, and the basket behind them.
+import error
+import json { Json }
+import server/http { Request }
+import server/verbs { Verbs }
+import ./access { Reader }
+import ./groups { Group }
+import ./guide { Comparison, Guide }
+import ./paging { Page, Wanted }
+import ./pay { Salary }
+import ./ranges { Range }
+import ./scopes { NamedGroup, Scope }
+import ./state { database }
+
+pub fn add_routes(edit router: http.Router<Text>) {
+  router.read("GET /editions/:id/comparisons/:occupation/:region", show)
+  router.read("GET /editions/:id/basket", list_basket)
+}
+
+type Percent = Decimal(2)
+
+// `percent` is of the base year's pay.
+data Difference { dollars: Int, percent: Percent }
+
+fn difference(dollars: Int, base_pay: Salary) -> Difference {
+  hundredths = dollars.mul_div(10_000, base_pay, :half_even) else panic("salaries are small enough")
+  Difference { dollars, percent: Percent.units(hundredths) }
+}
+
+data ChangeView {
+  base_pay: Salary,
+  pay_at_base_mix: Salary,
+  current_pay: Salary,
+  from_pay: Difference,
+  from_mix: Difference,
+  total: Difference,
+  jobs: Int,
+  advertisements_compared: Int,
+  advertisements_in_scope: Int,
+}
+
+fn change_view(content: Guide, comparison: Comparison) -> ChangeView {
+  Comparison { scope, change } = comparison
+  whole = content.ranges.get(scope) else panic("a group has at least the employers of a job in it")
+  ChangeView {
+    base_pay: change.base_pay,
+    pay_at_base_mix: change.pay_at_base_mix,
+    current_pay: change.current_pay,
+    from_pay: difference(change.from_pay(), change.base_pay),
+    from_mix: difference(change.from_mix(), change.base_pay),
+    total: difference(change.total(), change.base_pay),
+    jobs: change.jobs,
+    advertisements_compared: change.advertisements,
+    advertisements_in_scope: whole.advertisements,
+  }
+}
+
+// `scope` and `change` are both null if there's nothing to compare however far the group is
+// widened.
+data ComparisonView {
+  group: NamedGroup,
+  base_year: Int,
+  year: Int,
+  scope: Scope?,
+  change: ChangeView?,
+}
+
+ComparisonView is Json { writes_null = true }
+
+const lack = "no job with enough employers in both years"
+
+fn show(reader: Reader, request: Request, id: Str, occupation: Str, region: Str) -> ComparisonView {
+  database.read(request, state => {
+    (edition, content) = access.open_edition(state, reader, id)
+    group = Group { occupation, region }
+    if not content.classification.has(group) { fail error.not_found() }
+    comparison = content.comparison(group)
+    ComparisonView {
+      group: scopes.named(content.classification, group),
+      base_year: edition.base_year,
+      year: edition.year,
+      scope: comparison.map(
+        found => scopes.describe(content.classification, group, found.scope, lack)
+      ),
+      change: comparison.map(found => change_view(content, found)),
+    }
+  })
+}
+
+data BasketJobView is Json { job: NamedGroup, base: Range, current: Range }
+
+fn list_basket(reader: Reader, request: Request, id: Str, wanted: Wanted) -> Page<BasketJobView> {
+  database.read(request, state => {
+    (_, content) = access.open_edition(state, reader, id)
+    paging.by_position(wanted, content.basket.size, at => {
+      entry = content.basket[at]
+      job = scopes.named(content.classification, entry.job)
+      BasketJobView { job, base: entry.base, current: entry.current }
+    })
+  })
+}

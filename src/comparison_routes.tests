@@ -1,0 +1,55 @@
+import server/scenarios { TestClient, anonymous }
+import ./scenes { advertise, drafted, with_board }
+
+with scenarios
+
+// Nurses get 3% more in both cities, and more of the jobs are in Perth, which pays less.
+fn draft_two_years(ann: TestClient) -> Text {
+  advertise(ann, "nurse", "sydney", 2025, List.filled(7, 120_000))
+  advertise(ann, "nurse", "perth", 2025, List.filled(5, 72_000))
+  advertise(ann, "nurse", "sydney", 2026, List.filled(5, 123_600))
+  advertise(ann, "nurse", "perth", 2026, List.filled(7, 74_160))
+  advertise(ann, "nurse", "outback", 2026, [200_000])
+  drafted(ann)
+}
+
+test "a comparison separates pay from the mix of jobs" {
+  with_board(ann => {
+    found = ann.get("{draft_two_years(ann)}/comparisons/nurse/au")
+    expect found.int_at("base_year") == 2025 and found.int_at("year") == 2026
+    expect found.text_at("scope.statement") == "Describes NURSE in AU."
+    expect found.int_at("change.base_pay") == 100_000
+    expect found.int_at("change.pay_at_base_mix") == 103_000
+    expect found.int_at("change.current_pay") == 94_760
+    expect found.json_at("change.from_pay") == `{"dollars":3000,"percent":3.00}`
+    expect found.json_at("change.from_mix") == `{"dollars":-8240,"percent":-8.24}`
+    expect found.json_at("change.total") == `{"dollars":-5240,"percent":-5.24}`
+    expect found.int_at("change.advertisements_compared") == 12
+    expect found.int_at("change.advertisements_in_scope") == 13
+  })
+}
+
+test "a comparison that's widened names its scope" {
+  with_board(ann => {
+    edition = draft_two_years(ann)
+    found = ann.get("{edition}/comparisons/nurse/outback")
+    expect found.json_at("scope.pooled") == "true" and found.int_at("change.jobs") == 1
+    expect found.text_at("scope.statement")
+      == "Describes NURSE in WA, as NURSE in OUTBACK has no job with enough employers in both years."
+    expect ann.get("{edition}/comparisons/surveyor/au").body
+      .ends_with(`"scope":null,"change":null}`)
+    expect ann.get("{edition}/comparisons/pilot/au").status() == 404
+  })
+}
+
+test "the basket shows the jobs behind the comparisons" {
+  with_board(ann => {
+    edition = draft_two_years(ann)
+    basket = ann.get("{edition}/basket")
+    expect basket.int_at("items.size") == 2 and basket.text_at("items.0.job.region.code") == "perth"
+    expect basket.int_at("items.0.base.weight") == 5
+      and basket.int_at("items.0.current.weight") == 7
+    expect anonymous().get("{edition}/basket").status() == 404
+    expect anonymous().get("{edition}/comparisons/nurse/au").status() == 404
+  })
+}
