@@ -36,7 +36,8 @@ data Entry is Json {
   pay: Pay,
 }
 
-type Entries = List<Entry> where it.size <= 5_000, "can have at most 5,000 items"
+// With its index entries, a full batch is 10,000 rows, and other writers wait for them all.
+type Entries = List<Entry> where it.size <= 2_000, "can have at most 2,000 items"
 data Batch is Json { advertisements: Entries }
 data Loaded is Json { added: Int, replaced: Int }
 

@@ -17,7 +17,7 @@ pub fn add_routes(edit router: http.Router<Text>) {
 }
 
 data Definition is Json { code: Code, name: Name, parent: Code? = none }
-type Definitions = List<Definition> where it.size <= 5_000, "can have at most 5,000 items"
+type Definitions = List<Definition> where it.size <= 2_000, "can have at most 2,000 items"
 data Batch is Json { nodes: Definitions }
 data Defined is Json { added: Int, replaced: Int }
 

@@ -1,12 +1,29 @@
-// A check of the built server, for what a simulation can't show: real sockets and files, and speed.
-// It runs in an empty folder, with the program's path in PROGRAM and its address in URL.
+// Runs the built server at the size of a national job board, for what a simulation can't show: real
+// sockets and files, and speed. It starts in an empty folder, with the program's path in PROGRAM
+// and its address in URL.
 import exec
 import json { Json }
+import random
 import settings
 import web
 
-data Session is Json { token: Text }
-data Counts is Json { added: Int, replaced: Int }
+const batch_size = 2_000  // The most that a request may have.
+const batches_per_year = 125
+const occupation_count = 1_365  // Six levels, in which each occupation has four below it.
+const region_count = 111        // Three levels, with ten below each.
+const employer_count = 50_000
+
+data Node is Json { code: Text, name: Text, parent: Text? }
+data Pay { from: Int, per: Text }
+
+data Advertisement is Json {
+  id: Text,
+  employer: Text,
+  occupation: Text,
+  region: Text,
+  posted_on: Text,
+  pay: Pay,
+}
 
 // Starts the server, and waits until it says that it's ready.
 fn start() -> exec.Child {
@@ -26,18 +43,91 @@ fn start() -> exec.Child {
   server
 }
 
+// The nodes are numbered from 0, and those below `root_count` have no parent.
+fn define(api: web.Client, kind: Str, count: Int, root_count: Int, children: Int) {
+  nodes = List.filled_by(count, at => Node {
+    code: "{at}",
+    name: "Number {at} of the {kind}",
+    parent: if at < root_count { none } else { "{(at - root_count) / children}" },
+  })
+
+  for batch in nodes.chunks(batch_size) {
+    _ = api.post_json<json.Tree>("/hierarchies/{kind}", json.object().put("nodes", batch).finish())
+  }
+}
+
+// Low numbers are far likelier, as city nurses are than outback surveyors.
+fn skewed(edit rng: random.Rng, count: Int) -> Int {
+  rng.below(rng.below(rng.below(count) + 1) + 1)
+}
+
+// Each occupation has one salary, so a comparison's change in pay is known whatever the mix.
+fn load(api: web.Client, year: Int, rise: Int, batches: Int) {
+  var rng = random.new(u64(year))
+  for batch in 0..batches {
+    var advertisements = List<Advertisement>()
+    for at in 0..batch_size {
+      occupation = occupation_count - 1 - skewed(edit rng, 1_024)
+      advertisements.push(Advertisement {
+        id: "{year}-{batch}-{at}",
+        employer: "{skewed(edit rng, employer_count)}",
+        occupation: "{occupation}",
+        region: "{region_count - 1 - skewed(edit rng, 100)}",
+        posted_on: "{year}-06-01",
+        pay: Pay { from: 50_000 + occupation * 50 + rise, per: "year" },
+      })
+    }
+
+    body = json.object().put("advertisements", advertisements).finish()
+    _ = api.post_json<json.Tree>("/advertisements", body)
+  }
+}
+
+fn timed<T, E>(step: Str, work: fn() -> T fails E) -> T fails E {
+  began = Clock.monotonic()
+  outcome = work()
+  Console.print("{step}: {Clock.monotonic() - began}")
+  outcome
+}
+
 fn main() {
   url = settings.url("URL") else panic("URL isn't set")
-  var api = web.Client { site: web.site(url) }, server = start()
-  token = api.post_json<Session>("/login", `{"name":"boss","password":"boss password"}`).token
-  api.auth = web.bearer_from_secret(copy token, url)
-  _ = api.post_json<Counts>("/hierarchies/regions", `{"nodes":[{"code":"au","name":"Australia"}]}`)
+  public = web.Client { site: web.site(url), timeout: 5m }
+  var api = copy public, server = start()
+  session = api.post_json<json.Tree>("/login", `{"name":"boss","password":"boss password"}`)
+  api.auth = web.bearer_from_secret(session.at("token").text(), url)
 
-  // The region is really on the disk.
+  timed("define", () => {
+    define(api, "occupations", occupation_count, 1, 4)
+    define(api, "regions", region_count, 1, 10)
+    define(api, "employers", employer_count, 40_000, 5)
+  })
+
+  timed("load", () => {
+    load(api, 2025, 0, batches_per_year)
+    load(api, 2026, 2_500, batches_per_year)
+  })
+
+  draft =
+    timed("draft", () => api.post_json<json.Tree>("/editions", `{"title":"Guide","year":2026}`))
+  Console.print(json.encode(draft))
+  id = draft.at("id").text()
+  _ = timed("release", () => api.post_json<json.Tree>("/editions/{id}/release", "\{}"))
+
+  whole = public.get_json<json.Tree>("/editions/{id}/comparisons/0/0").at("change")
+  if whole.at("from_pay").at("dollars").int() != 2_500 { panic("the change in pay is wrong") }
+  if whole.at("advertisements_in_scope").int() != batch_size * batches_per_year {
+    panic("the widest group doesn't have every advertisement")
+  }
+
+  page: Url = "/editions/{id}/figures?limit=1000&from=40000"
+  released = timed("largest page", () => public.get_json<json.Tree>(page))
+
+  // The edition is really on the disk, and new advertisements don't reach it.
+  load(api, 2026, 50_000, 1)
   _ = exec.stop(server, :kill, 0s)
-  server = start()
-  again = api.post_json<Counts>("/hierarchies/regions", `{"nodes":[{"code":"au","name":"Oz"}]}`)
-  if again.replaced != 1 { panic("the region is lost") }
+  server = timed("restart", () => start())
+  if public.get_json<json.Tree>(page) != released { panic("a released edition changed") }
 
-  if exec.stop(server, :term, 10s) is not :exited(0) { panic("the server didn't stop cleanly") }
+  if exec.stop(server, :term, 30s) is not :exited(0) { panic("the server didn't stop cleanly") }
 }
