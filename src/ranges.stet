@@ -25,16 +25,38 @@ pub data Range is Json {
 
   // How many advertisements the employers count as together.
   weight: Int,
-}
+} where lower <= middle <= upper, weight >= 1
 
 // Returns none if the offers come from too few employers.
 pub fn range_of(offers: [Offer], method: Method) -> Range? {
-  employers = offers.group_by(offer => offer.employer).values()
+  claim (result is not none) == (employer_count(offers) >= method.min_employers)
+  claim if result is some(range) {
+    range.employers == employer_count(offers)
+      and range.advertisements == offers.size
+      and range.lower <= range.middle <= range.upper
+  }
+
+  // No employer weighs more than the cap, and that's within the share.
+  claim if result is some(range) {
+    range.weight == exact_weight(by_employer(offers), range.cap)
+      and 100 <= range.cap * 100 <= method.max_share_percent * range.weight
+  }
+
+  // The figures are the quartiles under those weights.
+  claim if result is some(range) {
+    is_percentile(by_employer(offers), range.cap, 25, range.lower)
+      and is_percentile(by_employer(offers), range.cap, 50, range.middle)
+      and is_percentile(by_employer(offers), range.cap, 75, range.upper)
+  }
+
+  employers = by_employer(offers)
   if employers.size < method.min_employers { return none }
 
   cap = largest_cap(employers, method.max_share_percent)
   lowest = offers.min_by(offer => offer.salary)?.salary else panic("there are offers")
   highest = offers.max_by(offer => offer.salary)?.salary else panic("there are offers")
+  proof nothing_below(employers, cap, lowest)
+  proof nothing_above(employers, cap, highest)
   lower = percentile(employers, cap, 25, lowest, highest)
   middle = percentile(employers, cap, 50, lower, highest)
   upper = percentile(employers, cap, 75, middle, highest)
@@ -49,15 +71,37 @@ pub fn range_of(offers: [Offer], method: Method) -> Range? {
   }
 }
 
+fn by_employer(offers: [Offer]) -> List<List<Offer>> {
+  claim result.size == employer_count(offers)
+  claim every own in result {
+    own.size >= 1 and own == offers.filter(offer => offer.employer == own[0].employer)
+  }
+
+  groups = offers.group_by(offer => offer.employer)
+  spec distinct = Set.of(offers.map(offer => offer.employer)).keys()
+  proof pigeonhole(groups.keys(), employer => employer, distinct)
+  proof pigeonhole(distinct, employer => employer, groups.keys())
+  groups.values()
+}
+
 fn total_weight(employers: [List<Offer>], cap: Int) -> Int {
+  claim result == exact_weight(employers, cap)
+
   employers.sum(offers => min(offers.size, cap))
 }
 
 // Capping one employer shrinks the total, and so raises the others' shares. So this searches for
 // the cap, starting from 1, at which all of the employers weigh the same.
 fn largest_cap(employers: [List<Offer>], share: Percent) -> Int {
+  proved require employers.size * share >= 100
+  proved require every offers in employers { offers.size >= 1 }
+  claim result >= 1 and result * 100 <= share * exact_weight(employers, result)
+
+  proof sum_bounds(employers, offers => min(offers.size, 1), 1, 1)
   var low = 1, high = employers.map(offers => offers.size).max() else panic("there are employers")
   while low < high {
+    invariant low >= 1 and low * 100 <= share * exact_weight(employers, low)
+
     cap = high - (high - low) / 2
     if cap * 100 <= share * total_weight(employers, cap) { low = cap } else { high = cap - 1 }
   }
@@ -68,17 +112,30 @@ fn largest_cap(employers: [List<Offer>], share: Percent) -> Int {
 // A capped employer's advertisements each weigh a fraction, which is counted in millionths.
 const parts = 1_000_000
 
-// The weight of the offers that pay at most `salary`, in parts. A fraction is rounded up, so that
-// weights which add up to exactly a quartile, such as a third and two thirds, still reach it.
-fn weight_up_to(employers: [List<Offer>], cap: Int, salary: Int) -> Int {
-  employers.sum(offers => {
-    count = offers.count(offer => offer.salary <= salary)
-    if offers.size <= cap {
-      count * parts
-    } else {
-      Int((i128(cap * parts) * count + offers.size - 1) / offers.size)
-    }
-  })
+// The weight of one employer's offers that pay at most `salary`, in parts. A fraction is rounded
+// up, so that weights which add up to exactly a quartile, such as a third and two thirds, still
+// reach it.
+fn weight_up_to(offers: [Offer], cap: Int, salary: Int) -> Int {
+  proved require cap >= 1
+  claim result == exact_weight_up_to(offers, cap, salary)
+
+  count = offers.count(offer => offer.salary <= salary)
+  if offers.size <= cap { return count * parts }
+  Int((i128(cap * parts) * count + offers.size - 1) / offers.size)
+}
+
+fn total_up_to(employers: [List<Offer>], cap: Int, salary: Int) -> Int {
+  proved require cap >= 1
+  claim result == employers.sum(offers => exact_weight_up_to(offers, cap, salary))
+
+  var total = 0
+  for at, offers in employers {
+    invariant total == employers[..at].sum(done => exact_weight_up_to(done, cap, salary))
+
+    total += weight_up_to(offers, cap, salary)
+  }
+
+  total
 }
 
 // The lowest salary that has at least `percent` of the weight at or below it.
@@ -89,11 +146,20 @@ fn percentile(
   from: Salary,
   to: Salary,
 ) -> Salary {
+  proved require cap >= 1 and from <= to
+  proved require not reaches(employers, cap, percent, from - 1)
+    and reaches(employers, cap, percent, to)
+  claim from <= result <= to and is_percentile(employers, cap, percent, result)
+
   needed = total_weight(employers, cap) * parts * percent
   var low = from, high = to
   while low < high {
+    invariant from <= low <= high <= to
+    invariant not reaches(employers, cap, percent, low - 1)
+      and reaches(employers, cap, percent, high)
+
     salary = low + (high - low) / 2
-    if weight_up_to(employers, cap, salary) * 100 >= needed {
+    if total_up_to(employers, cap, salary) * 100 >= needed {
       high = salary
     } else {
       low = salary + 1
@@ -101,4 +167,55 @@ fn percentile(
   }
 
   low
+}
+
+// The terms that the claims use.
+
+spec fn employer_count(offers: [Offer]) -> Int { Set.of(offers.map(offer => offer.employer)).size }
+
+spec fn exact_weight(employers: [List<Offer>], cap: Int) -> Int {
+  employers.sum(offers => min(offers.size, cap))
+}
+
+// An employer's weight is spread evenly over its offers.
+spec fn exact_weight_up_to(offers: [Offer], cap: Int, salary: Int) -> Int {
+  if offers.is_empty() { return 0 }
+  count = offers.count(offer => offer.salary <= salary)
+  (min(offers.size, cap) * parts * count + offers.size - 1) / offers.size
+}
+
+spec fn reaches(employers: [List<Offer>], cap: Int, percent: Int, salary: Int) -> Bool {
+  employers.sum(offers => exact_weight_up_to(offers, cap, salary)) * 100
+    >= exact_weight(employers, cap) * parts * percent
+}
+
+spec fn is_percentile(employers: [List<Offer>], cap: Int, percent: Int, salary: Int) -> Bool {
+  reaches(employers, cap, percent, salary) and not reaches(employers, cap, percent, salary - 1)
+}
+
+proof fn nothing_below(employers: [List<Offer>], cap: Int, lowest: Int) {
+  require every offers in employers {
+    every offer in offers { offer.salary >= lowest }
+  }
+
+  claim employers.sum(offers => exact_weight_up_to(offers, cap, lowest - 1)) == 0
+
+  sum_bounds(employers, offers => exact_weight_up_to(offers, cap, lowest - 1), 0, 0)
+}
+
+proof fn nothing_above(employers: [List<Offer>], cap: Int, highest: Int) {
+  require cap >= 1
+  require every offers in employers {
+    every offer in offers { offer.salary <= highest }
+  }
+
+  claim employers.sum(offers => exact_weight_up_to(offers, cap, highest))
+    == exact_weight(employers, cap) * parts
+
+  sum_scaled(
+    employers,
+    parts,
+    offers => min(offers.size, cap),
+    offers => exact_weight_up_to(offers, cap, highest),
+  )
 }
