@@ -37,6 +37,8 @@ pub fn may_see(reader: Reader, edition: Edition) -> Bool {
 
 // To the public, a draft gets 404 as if it didn't exist.
 pub fn open_edition(state: State, reader: Reader, id: Str) -> (Edition, Frozen<Guide>) {
+  claim if succeeds and reader.caller is none { state.editions.row(id)?.released_at is not none }
+
   edition = error.found(state.editions.get(id))
   if not may_see(reader, edition) { fail error.not_found() }
   (edition, state.guide_of(id))

@@ -11,13 +11,23 @@ pub fn Classification.has(self, group: Group) -> Bool {
   @occupations.nodes.has(group.occupation) and @regions.nodes.has(group.region)
 }
 
+pub fn Classification.contains(self, wider: Group, group: Group) -> Bool {
+  @occupations.lineage(group.occupation).has(wider.occupation)
+    and @regions.lineage(group.region).has(wider.region)
+}
+
 // The group itself, and then each group that contains it, in the order to try them. The job says
 // more about pay than the place does, so every wider region comes before a wider occupation.
 pub fn Classification.widenings(self, group: Group) -> List<Group> {
+  claim result.size >= 1 and result[0] == group
+  claim every wider in result { @contains(wider, group) }
+
   regions = @regions.lineage(group.region)
   var groups = List<Group>()
-  for occupation in @occupations.lineage(group.occupation) {
-    for region in regions { groups.push(Group { occupation, region }) }
+  for at, occupation in @occupations.lineage(group.occupation) {
+    invariant if at == 0 { groups.is_empty() } else { groups.first() == group }
+
+    groups.append(regions.map(region => Group { occupation, region }))
   }
 
   groups

@@ -1,5 +1,6 @@
 // The content of an edition. It has its own copy of everything that its figures depend on, so
 // nothing that's loaded or reorganized later can reach it.
+import server/store
 import ./groups { Classification, Group }
 import ./mix { BasketJob, Change }
 import ./ranges { Method, Offer, Range }
@@ -8,13 +9,19 @@ import ./ranges { Method, Offer, Range }
 pub type Jobs = Map<Group, List<Offer>>
 
 // Only the groups that have enough employers are stored. Any other figure is found by widening.
-pub data Guide {
-  method: Method,
-  classification: Classification,
-  ranges: Map<Group, Range>,
-  basket: List<BasketJob>,
-  changes: Map<Group, Change>,
+pub type Guide {
+  pub readonly method: Method,
+  pub readonly classification: Classification,
+  pub readonly ranges: Map<Group, Range>,
+  pub readonly basket: List<BasketJob>,
+  pub readonly changes: Map<Group, Change>,
 }
+  claim every _, range in @ranges { range.employers >= @method.min_employers }
+  claim every entry in @basket {
+    min(entry.base.employers, entry.current.employers) >= @method.min_employers
+  }
+
+pub Guide is store.Row
 
 pub fn draft(method: Method, classification: Classification, base_jobs: Jobs, jobs: Jobs) -> Guide {
   basket = basket_of(method, base_jobs, jobs)
@@ -33,6 +40,8 @@ fn ranges_by_group(
   classification: Classification,
   jobs: Jobs,
 ) -> Map<Group, Range> {
+  claim every _, range in result { range.employers >= method.min_employers }
+
   offers_by_job = jobs.values()
   var found = Map<Group, Range>()
   for group, members in classification.gather(jobs.keys()) {
@@ -70,6 +79,17 @@ pub data Figure { scope: Group, range: Range }
 
 // Returns none if the group is too thin however far it's widened.
 pub fn Guide.figure(self, group: Group) -> Figure? {
+  // The range is that of the group that it names, which contains the one that was asked about.
+  claim if result is some(figure) {
+    @ranges.get(figure.scope) == figure.range
+      and @classification.contains(figure.scope, group)
+      and figure.range.employers >= @method.min_employers
+  }
+
+  // A group that has its own range is never pooled.
+  claim if @ranges.has(group) { result?.scope == group }
+  claim (result is none) == @classification.widenings(group).all(scope => not @ranges.has(scope))
+
   for scope in @classification.widenings(group) {
     if @ranges.get(scope) is some(range) { return Figure { scope, range } }
   }
@@ -82,6 +102,13 @@ pub data Comparison { scope: Group, change: Change }
 
 // Returns none if the group has no job in the basket however far it's widened.
 pub fn Guide.comparison(self, group: Group) -> Comparison? {
+  claim if result is some(comparison) {
+    @changes.get(comparison.scope) == comparison.change
+      and @classification.contains(comparison.scope, group)
+  }
+
+  claim if @changes.has(group) { result?.scope == group }
+
   for scope in @classification.widenings(group) {
     if @changes.get(scope) is some(change) { return Comparison { scope, change } }
   }

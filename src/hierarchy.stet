@@ -30,10 +30,19 @@ pub fn Hierarchy.node(self, code: Str) -> read Node {
   @nodes.get(code) else panic("the code is in the hierarchy")
 }
 
+pub spec fn Hierarchy.parent_of(self, code: Str) -> Code? { @nodes.get(code)?.parent }
+
 // The code, its parent, and so on up to its root.
 pub fn Hierarchy.lineage(self, code: Str) -> List<Text> {
+  claim result.size >= 1 and result[0] == code
+  claim every at in 1..result.size { @parent_of(result[at - 1]) == result[at] }
+  claim @parent_of(result[result.size - 1]) is none
+
   var codes: List<Text> = [code]
   while @node(codes[codes.size - 1]).parent is some(parent) {
+    invariant codes.size >= 1 and codes[0] == code
+    invariant every at in 1..codes.size { @parent_of(codes[at - 1]) == codes[at] }
+
     if codes.size >= max_levels { panic("the routes refuse a cycle or a deeper tree") }
     codes.push(parent)
   }

@@ -29,6 +29,13 @@ pub fn Change.total(self) -> Int { @current_pay - @base_pay }
 pub fn compare(basket: [BasketJob]) -> Change {
   require not basket.is_empty()
 
+  // However the mix has moved, pay changes only if some job's pay does, and in that direction.
+  claim if basket.all(job => job.current.middle >= job.base.middle) { result.from_pay() >= 0 }
+  claim if basket.all(job => job.current.middle <= job.base.middle) { result.from_pay() <= 0 }
+
+  // However pay has moved, none of it is put down to a mix that stayed the same.
+  claim if basket.all(job => job.current.weight == job.base.weight) { result.from_mix() == 0 }
+
   base_weight = basket.sum(job => job.base.weight)
   current_weight = basket.sum(job => job.current.weight)
   Change {

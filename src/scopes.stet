@@ -20,6 +20,9 @@ pub data Scope is Json { occupation: Named, region: Named, pooled: Bool, stateme
 
 // `lack` is what the group that was asked about has, if it had to be widened.
 pub fn describe(classification: Classification, asked: Group, used: Group, lack: Str) -> Scope {
+  claim result.occupation.code == used.occupation and result.region.code == used.region
+  claim result.pooled == (used != asked)
+
   group = named(classification, used)
   pooled = used != asked
   statement = if pooled {

@@ -100,16 +100,19 @@ pub State is saved_state.Stored {
 
     paired = editions.all_changes(before.editions, (id, _, _) => editions.has(id) == guides.has(id))
       and guides.all_changes(before.guides, (id, _, _) => editions.has(id) == guides.has(id))
-    tx.guard_rule("each edition has a guide", paired)
+    kept_paired = tx.keeps_rule("each edition has a guide", paired)
+    proved require kept_paired
 
     releases_stay = editions.all_old_rows(before.editions, edition => not edition.is_released())
-    tx.guard_rule("a released edition never changes", releases_stay)
+    kept_releases_stay = tx.keeps_rule("a released edition never changes", releases_stay)
+    proved require kept_releases_stay
 
     guides_stay = guides.all_changes(before.guides, (_, old_guide, new_guide) => {
       old_guide is none or new_guide is none
     })
 
-    tx.guard_rule("a guide is never edited", guides_stay)
+    kept_guides_stay = tx.keeps_rule("a guide is never edited", guides_stay)
+    proved require kept_guides_stay
 
     by_editor = editions.all_changes(before.editions, (_, _, changed) => {
       changed?.released_at is none or tx.role >= Role.editor.rank
