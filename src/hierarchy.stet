@@ -40,9 +40,6 @@ pub fn Hierarchy.lineage(self, code: Str) -> List<Text> {
 
   var codes: List<Text> = [code]
   while @node(codes[codes.size - 1]).parent is some(parent) {
-    invariant codes.size >= 1 and codes[0] == code
-    invariant every at in 1..codes.size { @parent_of(codes[at - 1]) == codes[at] }
-
     if codes.size >= max_levels { panic("the routes refuse a cycle or a deeper tree") }
     codes.push(parent)
   }

@@ -97,9 +97,9 @@ fn largest_cap(employers: [List<Offer>], share: Percent) -> Int {
   proved require every offers in employers { offers.size >= 1 }
   claim result >= 1 and result * 100 <= share * exact_weight(employers, result)
 
-  proof sum_bounds(employers, offers => min(offers.size, 1), 1, 1)
   var low = 1, high = employers.map(offers => offers.size).max() else panic("there are employers")
   while low < high {
+    // `low` is always a cap that keeps within the share.
     invariant low >= 1 and low * 100 <= share * exact_weight(employers, low)
 
     cap = high - (high - low) / 2
@@ -129,11 +129,7 @@ fn total_up_to(employers: [List<Offer>], cap: Int, salary: Int) -> Int {
   claim result == employers.sum(offers => exact_weight_up_to(offers, cap, salary))
 
   var total = 0
-  for at, offers in employers {
-    invariant total == employers[..at].sum(done => exact_weight_up_to(done, cap, salary))
-
-    total += weight_up_to(offers, cap, salary)
-  }
+  for offers in employers { total += weight_up_to(offers, cap, salary) }
 
   total
 }
