@@ -18,3 +18,13 @@ The spec is a brief, so these were decided without its owner.
 5. A released edition never changes, whatever is loaded, corrected or reorganized afterward.
 6. A change in which jobs were advertised is never reported as a change in pay.
 7. The public sees a guide only once an editor has released it.
+
+## Other rules
+- A draft reads both of its years with the hierarchies and ownership of the moment that it's drafted.
+- A draft in which no group has enough employers is refused with 409 `too_few_employers`.
+- An advertisement may name an occupation or a region that has others below it. It then counts for that group and the wider ones, and is a job of its own in a comparison.
+- A group with no advertisements at all still gets the figure of the first wider group that has enough employers.
+- Widening stops at a root. So unrelated occupations are pooled only if analysts give them a parent in common.
+- An editor may release a draft of their own, or one that's older than the latest advertisements.
+- To change someone's role, an admin removes them and adds them again. Their drafts stay.
+- An admin can't add or remove another admin. To add one, start the server with a new `ADMIN_NAME`.

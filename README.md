@@ -1,3 +1,103 @@
 # A salary guide with evidence
 
-An HTTP service that drafts and releases a job board's salary guide.
+An HTTP service that drafts and releases a job board's salary guide. Analysts load advertisements and define hierarchies of occupations, regions and employers. The service pools thin groups, limits each employer's weight, works out typical ranges, and separates changes in pay from changes in the jobs advertised. Editors release the result, which is then public and never changes.
+
+## Running it
+
+    stet build
+    ADMIN_NAME=boss ADMIN_PASSWORD='a long password' tmp/main
+
+It listens on `HOST` and `PORT` (127.0.0.1:8080), and keeps its data in the folder `DATA` (data/). In another shell, with curl and python3:
+
+```sh
+url=http://127.0.0.1:8080
+field() { python3 -c "import json, sys; print(json.load(sys.stdin)['$1'])"; }
+token=$(curl -s $url/login --json '{"name":"boss","password":"a long password"}' | field token)
+post() { curl -s "$url$1" -H "Authorization: Bearer $token" --json "$2"; echo; }
+
+post /hierarchies/occupations '{"nodes":[{"code":"surveyor","name":"Surveyors"}]}'
+post /hierarchies/regions '{"nodes":[{"code":"wa","name":"Western Australia"},
+  {"code":"perth","name":"Perth","parent":"wa"}, {"code":"outback","name":"Outback WA","parent":"wa"}]}'
+for n in 1 2 3 4 5; do
+  post /hierarchies/employers '{"nodes":[{"code":"firm-'$n'","name":"Firm '$n'"}]}'
+  for year in 2025 2026; do
+    post /advertisements '{"advertisements":[{"id":"'$year-$n'","employer":"firm-'$n'",
+      "occupation":"surveyor","region":"perth","posted_on":"'$year'-03-01",
+      "pay":{"from":'$((90000 + n * 5000 + (year - 2025) * 4200))',"per":"year"}}]}'
+  done
+done
+
+id=$(post /editions '{"title":"Salary Guide 2026","year":2026}' | field id)
+post /editions/$id/release '{}'
+curl -s $url/editions/$id/figures/surveyor/outback
+curl -s $url/editions/$id/comparisons/surveyor/wa
+```
+
+The figure says that it was pooled, and from where:
+
+```json
+{"group": {"occupation": {"code": "surveyor", "name": "Surveyors"}, "region": {"code": "outback", "name": "Outback WA"}},
+ "scope": {"occupation": {"code": "surveyor", "name": "Surveyors"}, "region": {"code": "wa", "name": "Western Australia"},
+           "pooled": true,
+           "statement": "Describes Surveyors in Western Australia, as Surveyors in Outback WA has too few employers."},
+ "range": {"lower": 104200, "middle": 109200, "upper": 114200, "employers": 5, "advertisements": 5, "cap": 1, "weight": 5}}
+```
+
+## The method
+
+- **Salary.** An advertisement counts as the middle of its pay band, in whole dollars for a full-time year of 52 weeks, 260 days or 1,976 hours. Superannuation isn't adjusted for, so load base pay.
+- **Independence.** An employer's `parent` is its owner. Employers with the same ultimate owner count as one.
+- **Pooling.** A group is an occupation in a region, with everything below either. If it has fewer than `min_employers`, each wider region is tried, and then the next wider occupation, starting again from the group's own region. If none has enough, `scope` and `range` are null.
+- **Weight.** No employer counts as more than `cap` advertisements, which is the largest whole number that keeps every employer within `max_share_percent` of the total `weight`. If it has more, they share that weight evenly.
+- **Range.** `lower`, `middle` and `upper` are the lowest salaries with at least 25%, 50% and 75% of the weight at or below them.
+- **Comparison.** A job is an exact occupation and region. The basket is the jobs that have enough employers of their own in both years, and a group with none is widened as above. Each pay below is a weighted average of those jobs' middle salaries, so it isn't the same as the group's `middle`.
+
+| Field | Meaning |
+|-|-|
+| `base_pay` | The base year's salaries, in the base year's mix |
+| `pay_at_base_mix` | This year's salaries, in the base year's mix |
+| `current_pay` | This year's salaries, in this year's mix |
+| `from_pay`, `from_mix`, `total` | The first step between those three, the second, and both, in dollars and as a percentage of `base_pay` |
+| `advertisements_compared`, `advertisements_in_scope` | How many of this year's advertisements the basket covers, and out of how many |
+
+## Routes
+
+Staff send `Authorization: Bearer TOKEN`. An editor may do all that an analyst may, and an admin all that an editor may.
+
+| Route | Who | Body, or what it does |
+|-|-|-|
+| `POST /login` | Anyone | `{name, password}`. The reply has a `token` |
+| `POST /logout`, `POST /password` | Staff | The second takes `{old_password, new_password}` |
+| `POST /staff` | Admin | `{name, password, role}`, where the role is `analyst` or `editor` |
+| `GET /staff`, `DELETE /staff/:id` | Admin | |
+| `POST /hierarchies/:kind` | Analyst | `{nodes: [{code, name, parent?}]}`. The kind is `occupations`, `regions` or `employers` |
+| `GET /hierarchies/:kind`, `DELETE /hierarchies/:kind/:code` | Analyst | A node that's in use can't be deleted |
+| `POST /advertisements` | Analyst | `{advertisements: [{id, employer, occupation, region, posted_on, pay: {from, to?, per}}]}`. `per` is `hour`, `day`, `week`, `fortnight`, `month` or `year` |
+| `GET /advertisements?year=`, `GET` or `DELETE /advertisements/:id` | Analyst | |
+| `POST /editions` | Analyst | `{title, year, base_year?, method?: {min_employers, max_share_percent}}`. The defaults are the year before, 5 and 20. A draft is never recalculated, so make another to take in new data |
+| `DELETE /editions/:id` | Analyst | Discards a draft |
+| `POST /editions/:id/release` | Editor | Makes a draft public, for good |
+| `GET /editions`, `GET /editions/:id` | Anyone | Newest draft first. Here and below, only staff see unreleased editions |
+| `GET /editions/:id/figures` | Anyone | Every group. Narrow it with `?occupation=` or `?region=` |
+| `GET /editions/:id/figures/:occupation/:region` | Anyone | One group's figure |
+| `GET /editions/:id/comparisons/:occupation/:region` | Anyone | Its change since the base year |
+| `GET /editions/:id/basket` | Anyone | The jobs behind the comparisons, with both years' ranges |
+| `GET /healthz` | Anyone | |
+
+A batch is saved whole or not at all, and a code or an id that's sent again replaces what it had. A list replies with `{items, next}`, and takes `?limit=` and `?from=NEXT`. An error is `{error, message, field?}`. A write that repeats an `Idempotency-Key` header isn't done twice.
+
+**Limits.** A batch has at most 2,000 items, a page 1,000 and a hierarchy 10 levels. A code is up to 64 lower-case letters, digits or hyphens. Pay is from $1 to $10,000,000. `min_employers` is from 2 to 10,000, and times `max_share_percent` has to reach 100. A draft of over 64 MiB gets 413, which takes about 400,000 ranges if the codes are long. With 250,000 advertisements a year, 1,365 occupations and 111 regions, a draft has 26,000 ranges and takes about a second.
+
+## What's proved
+
+- A sample gets a range exactly when it has the minimum count of distinct employers, and the range states that count. Every range that a guide holds or a figure shows meets the guide's minimum.
+- The lower, middle and upper figures are in order, and are the quartiles under the capped weights.
+- No employer in a sample weighs more than the method's share.
+- A figure's range comes with the codes of the group that it was stored for, which contains the group that was asked about. It's marked as pooled exactly when the two differ. A group that has its own range is never pooled.
+- No route edits or removes a released edition or its guide. The store also checks that on every write.
+- If no job in a basket has a higher middle salary, no rise in pay is reported, and likewise for a fall. If the jobs' weights are the same in both years, nothing is put down to the mix.
+- The lookup behind an edition's routes gives a draft to nobody who isn't signed in.
+
+**Checked on every write:** only an editor or an admin releases an edition, and every code that's referred to is defined.
+
+**Only tested:** which advertisements go into a sample (by year, group and owner), the conversion to a yearly salary, that the cap is the largest that fits, the order of widening, a scope's names and caption, which jobs are in the basket, a comparison's amounts and scope, roles, that the list of editions hides drafts, the refusal of cycles, and surviving crashes and races. Ranges and pooling are compared with plain models, and test/run.stet runs the built server on half a million advertisements.

@@ -18,6 +18,8 @@ pub fn Classification.contains(self, wider: Group, group: Group) -> Bool {
 
 // The group itself, and then each group that contains it, in the order to try them. The job says
 // more about pay than the place does, so every wider region comes before a wider occupation.
+//
+// Released editions are read in this order too. To use another, store the choice in the Method.
 pub fn Classification.widenings(self, group: Group) -> List<Group> {
   claim result.size >= 1 and result[0] == group
   claim every wider in result { @contains(wider, group) }
