@@ -22,18 +22,17 @@ data FigureView { group: NamedGroup, scope: Scope?, range: Range? }
 FigureView is Json { writes_null = true }
 
 fn view(content: Guide, group: Group) -> FigureView {
+  claim result.range == content.figure(group)?.range
+
   // A range is never sent without its scope, and is always that scope's own.
   claim if result.range is some(range) {
     result.scope is some(scope)
-      and content.ranges.get(Group { occupation: scope.occupation.code, region: scope.region.code })
-        == range
-      and scope.pooled
-        == (scope.occupation.code != group.occupation or scope.region.code != group.region)
+      and content.ranges.get(scope.group()) == range
+      and content.classification.contains(scope.group(), group)
+      and scope.pooled == (scope.group() != group)
       and range.employers >= content.method.min_employers
       and range.lower <= range.middle <= range.upper
   }
-
-  claim result.range == content.figure(group)?.range
 
   figure = content.figure(group)
   FigureView {

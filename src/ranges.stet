@@ -73,6 +73,7 @@ pub fn range_of(offers: [Offer], method: Method) -> Range? {
 
 fn by_employer(offers: [Offer]) -> List<List<Offer>> {
   claim result.size == employer_count(offers)
+  claim result.all_distinct(own => own.first()?.employer)
   claim every own in result {
     own.size >= 1 and own == offers.filter(offer => offer.employer == own[0].employer)
   }

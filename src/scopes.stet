@@ -18,9 +18,13 @@ fn NamedGroup.words(self) -> Text { "{@occupation.name} in {@region.name}" }
 // `statement` is a caption, ready to print beside the numbers.
 pub data Scope is Json { occupation: Named, region: Named, pooled: Bool, statement: Text }
 
+pub spec fn Scope.group(self) -> Group {
+  Group { occupation: @occupation.code, region: @region.code }
+}
+
 // `lack` is what the group that was asked about has, if it had to be widened.
 pub fn describe(classification: Classification, asked: Group, used: Group, lack: Str) -> Scope {
-  claim result.occupation.code == used.occupation and result.region.code == used.region
+  claim result.group() == used
   claim result.pooled == (used != asked)
 
   group = named(classification, used)
