@@ -62,6 +62,7 @@ fn set_up_team(name: Str) -> Customer {
   for edition in editions {
     _ = analyst.get("{edition}/figures/nurse/perth")
     _ = analyst.get("{edition}/comparisons/nurse/perth")
+    _ = analyst.get("{edition}/basket?from=0")
   }
 
   change = json.object()
