@@ -4,7 +4,7 @@ import json { Json }
 import server/http
 import server/verbs
 import ./guide { Guide }
-import ./state { Edition, State }
+import ./state { database, Edition, State }
 
 const analyst_rank = 1
 const editor_rank = 2
@@ -36,10 +36,30 @@ pub fn may_see(reader: Reader, edition: Edition) -> Bool {
 }
 
 // To the public, a draft gets 404 as if it didn't exist.
-pub fn open_edition(state: State, reader: Reader, id: Str) -> (Edition, Frozen<Guide>) {
+fn open_edition(state: State, reader: Reader, id: Str) -> (Edition, Frozen<Guide>) {
   claim if succeeds and reader.caller is none { state.editions.row(id)?.released_at is not none }
+
+  // Anyone may open a released edition, and gets just the two rows that are stored under its id.
+  claim if state.editions.row(id)?.released_at is not none { succeeds }
+  claim if succeeds {
+    state.editions.row(id) == result.0 and identical(state.guides.row(id), some(result.1))
+  }
 
   edition = error.found(state.editions.get(id))
   if not may_see(reader, edition) { fail error.not_found() }
   (edition, state.guide_of(id))
+}
+
+// The only way in which an edition's routes read the store. `reply` isn't given the State, so it
+// can't see what has been loaded since the edition was drafted.
+pub fn read_edition<T: Copy + Owned>(
+  reader: Reader,
+  request: http.Request,
+  id: Str,
+  reply: pure fn(Edition, Guide) -> T fails error.Error,
+) -> T {
+  database.read(request, state => {
+    (edition, content) = open_edition(state, reader, id)
+    reply(edition, content)
+  })
 }

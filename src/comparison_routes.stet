@@ -2,6 +2,7 @@
 import error
 import json { Json }
 import server/http { Request }
+import server/saved_state
 import server/verbs { Verbs }
 import ./access { Reader }
 import ./groups { Group }
@@ -10,9 +11,11 @@ import ./paging { Page, Wanted }
 import ./pay { Salary }
 import ./ranges { Range }
 import ./scopes { NamedGroup, Scope }
-import ./state { database }
 
 pub fn add_routes(edit router: http.Router<Text>) {
+  // Nothing that is stored, apart from its own edition, can reach a reply.
+  claim never uses saved_state.Store except [access.read_edition]
+
   router.read("GET /editions/:id/comparisons/:occupation/:region", show)
   router.read("GET /editions/:id/basket", list_basket)
 }
@@ -70,8 +73,7 @@ ComparisonView is Json { writes_null = true }
 const lack = "no job with enough employers in both years"
 
 fn show(reader: Reader, request: Request, id: Str, occupation: Str, region: Str) -> ComparisonView {
-  database.read(request, state => {
-    (edition, content) = access.open_edition(state, reader, id)
+  access.read_edition(reader, request, id, (edition, content) => {
     group = Group { occupation, region }
     if not content.classification.has(group) { fail error.not_found() }
     comparison = content.comparison(group)
@@ -90,8 +92,7 @@ fn show(reader: Reader, request: Request, id: Str, occupation: Str, region: Str)
 data BasketJobView is Json { job: NamedGroup, base: Range, current: Range }
 
 fn list_basket(reader: Reader, request: Request, id: Str, wanted: Wanted) -> Page<BasketJobView> {
-  database.read(request, state => {
-    (_, content) = access.open_edition(state, reader, id)
+  access.read_edition(reader, request, id, (_, content) => {
     paging.by_position(wanted, content.basket.size, at => {
       entry = content.basket[at]
       job = scopes.named(content.classification, entry.job)

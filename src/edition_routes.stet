@@ -2,6 +2,7 @@
 import error
 import json { Json }
 import server/http { Created, Reply, Request, Response }
+import server/saved_state
 import server/verbs { Verbs }
 import ./access { Analyst, Editor, Reader }
 import ./drafting
@@ -98,10 +99,9 @@ fn list(reader: Reader, request: Request, wanted: Wanted) -> Page<EditionView> {
 }
 
 fn show(reader: Reader, request: Request, id: Str) -> EditionView {
-  database.read(request, state => {
-    (edition, content) = access.open_edition(state, reader, id)
-    view(id, edition, content)
-  })
+  claim never uses saved_state.Store except [access.read_edition]
+
+  access.read_edition(reader, request, id, (edition, content) => view(id, edition, content))
 }
 
 fn find_draft(state: State, id: Str) -> Edition {

@@ -1,5 +1,5 @@
 import tasks
-import server/scenarios { anonymous, power_loss, start }
+import server/scenarios { TestClient, anonymous, power_loss, start, wait }
 import ./scenes { advertise, define, drafted, five_salaries, hire, new_edition, with_board }
 
 with scenarios
@@ -67,27 +67,51 @@ test "the public sees an edition once an editor has released it" {
   })
 }
 
+// All that the routes under an edition say about it, for every group on the board.
+fn content_of(client: TestClient, edition: Str) -> List<Text> {
+  var paths: List<Text> = ["figures", "figures?occupation=carer", "figures?region=darwin", "basket"]
+  for occupation in ["health", "nurse", "carer", "surveyor"] {
+    for region in ["au", "wa", "perth", "outback", "sydney", "darwin"] {
+      paths.append(["figures/{occupation}/{region}", "comparisons/{occupation}/{region}"])
+    }
+  }
+
+  paths.map(path => client.get("{edition}/{path}").body)
+}
+
 test "an editor releases what was drafted, and nothing changes it afterward" {
   with_board(ann => {
-    advertise(ann, "nurse", "perth", 2026, five_salaries)
+    for year in [2025, 2026] { advertise(ann, "nurse", "perth", year, five_salaries) }
     (edition, eve) = (drafted(ann), hire("eve", "editor"))
-    reviewed = eve.get("{edition}/figures").body
+    reviewed = content_of(eve, edition)
     advertise(ann, "nurse", "outback", 2026, five_salaries)
     released = eve.post("{edition}/release", "").body
+    expect anonymous().get("{edition}/comparisons/nurse/wa").int_at("change.jobs") == 1
 
-    advertise(ann, "nurse", "perth", 2026, [1, 2, 3, 4, 5, 6, 7])
-    expect ann.delete("/advertisements/nurse-perth-2026-0").status() == 204
+    for year in [2025, 2026] {
+      advertise(ann, "nurse", "perth", year, [1, 2, 3, 4, 5, 6, 7])
+      advertise(ann, "surveyor", "sydney", year, five_salaries)
+      expect ann.delete("/advertisements/nurse-perth-{year}-0").status() == 204
+    }
+
+    renamed = `{"nodes":[{"code":"nurse","name":"Midwives"}]}`
+    expect ann.post("/hierarchies/occupations", renamed).status() == 200
     expect define(ann, "regions", ["perth < sydney", "darwin < au"]).status() == 200
     expect define(ann, "employers", ["a < b"]).status() == 200
     expect ann.delete("/hierarchies/occupations/carer").status() == 204
     expect eve.delete(edition).text_at("error") == "released"
     expect eve.post("{edition}/release", "").text_at("error") == "released"
-    expect eve.get("{drafted(ann)}/figures").body != reviewed
+    correction = drafted(ann)
+    expect eve.post("{correction}/release", "").status() == 200
+    expect anonymous().get("{correction}/figures").body != reviewed[0]
+    expect content_of(anonymous(), edition) == reviewed
 
+    wait(400 * 24h)
     power_loss()
     start([])
     expect anonymous().get(edition).body == released
-    expect anonymous().get("{edition}/figures").body == reviewed
+    expect anonymous().get("/editions").json_at("items.1") == released
+    expect content_of(anonymous(), edition) == reviewed
   })
 }
 

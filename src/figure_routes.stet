@@ -2,6 +2,7 @@
 import error
 import json { Json }
 import server/http { Request }
+import server/saved_state
 import server/verbs { Verbs }
 import ./access { Reader }
 import ./groups { Group }
@@ -10,9 +11,11 @@ import ./hierarchy { Hierarchy }
 import ./paging { Page, Wanted }
 import ./ranges { Range }
 import ./scopes { NamedGroup, Scope }
-import ./state { database }
 
 pub fn add_routes(edit router: http.Router<Text>) {
+  // Nothing that is stored, apart from its own edition, can reach a reply.
+  claim never uses saved_state.Store except [access.read_edition]
+
   router.read("GET /editions/:id/figures", list)
   router.read("GET /editions/:id/figures/:occupation/:region", show)
 }
@@ -45,8 +48,7 @@ fn view(content: Guide, group: Group) -> FigureView {
 }
 
 fn show(reader: Reader, request: Request, id: Str, occupation: Str, region: Str) -> FigureView {
-  database.read(request, state => {
-    (_, content) = access.open_edition(state, reader, id)
+  access.read_edition(reader, request, id, (_, content) => {
     group = Group { occupation, region }
     if not content.classification.has(group) { fail error.not_found() }
     view(content, group)
@@ -63,8 +65,7 @@ fn list(
   filter: Filter,
   wanted: Wanted,
 ) -> Page<FigureView> {
-  database.read(request, state => {
-    (_, content) = access.open_edition(state, reader, id)
+  access.read_edition(reader, request, id, (_, content) => {
     occupations = chosen_codes(content.classification.occupations, filter.occupation)
     regions = chosen_codes(content.classification.regions, filter.region)
     paging.by_position(wanted, occupations.size * regions.size, at => {
