@@ -1,5 +1,5 @@
 import server/scenarios { TestClient, anonymous }
-import ./scenes { advertise, drafted, with_board }
+import ./scenes { advertise, define, drafted, with_board }
 
 with scenarios
 
@@ -51,5 +51,25 @@ test "the basket shows the jobs behind the comparisons" {
       and basket.int_at("items.0.current.weight") == 7
     expect anonymous().get("{edition}/basket").status() == 404
     expect anonymous().get("{edition}/comparisons/nurse/au").status() == 404
+  })
+}
+
+test "employers with an owner in common count as one in both years" {
+  with_board(ann => {
+    (base_count, count) = each((5, 7), (7, 5))
+    advertise(ann, "nurse", "perth", 2025, List.filled(base_count, 72_000))
+    advertise(ann, "nurse", "perth", 2026, List.filled(count, 74_160))
+    advertise(ann, "nurse", "sydney", 2025, List.filled(6, 120_000))
+    advertise(ann, "nurse", "sydney", 2026, List.filled(6, 123_600))
+    expect define(ann, "employers", ["a < b"]).status() == 200
+
+    // Perth is left with four owners in one of the years, and Sydney with five in each.
+    basket = ann.get("{drafted(ann)}/basket")
+    expect basket.int_at("items.size") == 1
+      and basket.text_at("items.0.job.region.code") == "sydney"
+    for year in ["base", "current"] {
+      expect basket.int_at("items.0.{year}.employers") == 5
+      expect basket.int_at("items.0.{year}.weight") == 5
+    }
   })
 }
