@@ -7,10 +7,12 @@ import server/verbs { Verbs }
 import ./access { Reader }
 import ./groups { Group }
 import ./guide { Comparison, Guide }
+import ./mix { Change }
 import ./paging { Page, Wanted }
 import ./pay { Salary }
 import ./ranges { Range }
 import ./scopes { NamedGroup, Scope }
+import ./state { Edition }
 
 pub fn add_routes(edit router: http.Router<Text>) {
   // Nothing that is stored, apart from its own edition, can reach a reply.
@@ -25,7 +27,15 @@ type Percent = Decimal(2)
 // `percent` is of the base year's pay.
 data Difference { dollars: Int, percent: Percent }
 
+// Whether it has these dollars, and their percentage to the nearest hundredth.
+spec fn Difference.states(self, dollars: Int, base_pay: Int) -> Bool {
+  @dollars == dollars
+    and -base_pay <= 2 * (dollars * 10_000 - @percent.units * base_pay) <= base_pay
+}
+
 fn difference(dollars: Int, base_pay: Salary) -> Difference {
+  claim result.states(dollars, base_pay)
+
   hundredths = dollars.mul_div(10_000, base_pay, :half_even) else panic("salaries are small enough")
   Difference { dollars, percent: Percent.units(hundredths) }
 }
@@ -40,6 +50,15 @@ data ChangeView {
   jobs: Int,
   advertisements_compared: Int,
   advertisements_in_scope: Int,
+}
+
+spec fn ChangeView.states(self, change: Change) -> Bool {
+  (@base_pay, @pay_at_base_mix, @current_pay)
+      == (change.base_pay, change.pay_at_base_mix, change.current_pay)
+    and @from_pay.states(@pay_at_base_mix - @base_pay, @base_pay)
+    and @from_mix.states(@current_pay - @pay_at_base_mix, @base_pay)
+    and @total.states(@current_pay - @base_pay, @base_pay)
+    and (@jobs, @advertisements_compared) == (change.jobs, change.advertisements)
 }
 
 fn change_view(content: Guide, comparison: Comparison) -> ChangeView {
@@ -72,20 +91,37 @@ ComparisonView is Json { writes_null = true }
 
 const lack = "no job with enough employers in both years"
 
+fn view(edition: Edition, content: Guide, group: Group) -> ComparisonView {
+  claim (result.change is none) == (content.comparison(group) is none)
+
+  // A change is never sent without its scope, and is always that scope's own.
+  claim if result.change is some(shown) {
+    result.scope is some(scope)
+      and content.comparison(group)?.scope == scope.group()
+      and content.classification.contains(scope.group(), group)
+      and scope.pooled == (scope.group() != group)
+      and content.changes.get(scope.group()) is some(change)
+      and shown.states(change)
+      and content.ranges.get(scope.group())?.advertisements == shown.advertisements_in_scope
+  }
+
+  comparison = content.comparison(group)
+  ComparisonView {
+    group: scopes.named(content.classification, group),
+    base_year: edition.base_year,
+    year: edition.year,
+    scope: comparison.map(
+      found => scopes.describe(content.classification, group, found.scope, lack)
+    ),
+    change: comparison.map(found => change_view(content, found)),
+  }
+}
+
 fn show(reader: Reader, request: Request, id: Str, occupation: Str, region: Str) -> ComparisonView {
   access.read_edition(reader, request, id, (edition, content) => {
     group = Group { occupation, region }
     if not content.classification.has(group) { fail error.not_found() }
-    comparison = content.comparison(group)
-    ComparisonView {
-      group: scopes.named(content.classification, group),
-      base_year: edition.base_year,
-      year: edition.year,
-      scope: comparison.map(
-        found => scopes.describe(content.classification, group, found.scope, lack)
-      ),
-      change: comparison.map(found => change_view(content, found)),
-    }
+    view(edition, content, group)
   })
 }
 

@@ -73,3 +73,19 @@ test "employers with an owner in common count as one in both years" {
     }
   })
 }
+
+test "amounts are to the nearest dollar, and percentages to the nearest hundredth" {
+  with_board(ann => {
+    advertise(ann, "nurse", "sydney", 2025, List.filled(7, 120_001))
+    advertise(ann, "nurse", "perth", 2025, List.filled(5, 72_000))
+    advertise(ann, "nurse", "sydney", 2026, List.filled(5, 123_457))
+    advertise(ann, "nurse", "perth", 2026, List.filled(6, 74_333))
+    found = ann.get("{drafted(ann)}/comparisons/nurse/au")
+    expect found.int_at("change.base_pay") == 100_001         // 100,000.58
+    expect found.int_at("change.pay_at_base_mix") == 102_989  // 102,988.67
+    expect found.int_at("change.current_pay") == 96_662       // 96,662.09
+    expect found.json_at("change.from_pay") == `{"dollars":2988,"percent":2.99}`
+    expect found.json_at("change.from_mix") == `{"dollars":-6327,"percent":-6.33}`
+    expect found.json_at("change.total") == `{"dollars":-3339,"percent":-3.34}`
+  })
+}

@@ -1,6 +1,6 @@
 // Compares two years' pay over a fixed mix of jobs, as a price index does over a fixed basket.
 import ./groups { Group }
-import ./pay { Salary }
+import ./pay { Salary, is_nearest }
 import ./ranges { Range }
 
 // A job that has enough employers of its own in both years. A pooled range won't do here, because
@@ -24,10 +24,29 @@ pub fn Change.from_mix(self) -> Int { @current_pay - @pay_at_base_mix }
 
 pub fn Change.total(self) -> Int { @current_pay - @base_pay }
 
+// Whether each pay is these jobs' weighted average, to the nearest dollar.
+pub spec fn Change.sums_up(self, basket: [BasketJob]) -> Bool {
+  base_weight = basket.sum(job => job.base.weight)
+  @jobs == basket.size
+    and @advertisements == basket.sum(job => job.current.advertisements)
+    and is_nearest(@base_pay, basket.sum(job => job.base.weight * job.base.middle), base_weight)
+    and is_nearest(
+      @pay_at_base_mix,
+      basket.sum(job => job.base.weight * job.current.middle),
+      base_weight,
+    )
+    and is_nearest(
+      @current_pay,
+      basket.sum(job => job.current.weight * job.current.middle),
+      basket.sum(job => job.current.weight),
+    )
+}
+
 // A job's part in a mix is its weight after the cap, so that an employer who floods the board with
 // one job can't take over the mix.
 pub fn compare(basket: [BasketJob]) -> Change {
   require not basket.is_empty()
+  claim result.sums_up(basket)
 
   // However the mix has moved, pay changes only if some job's pay does, and in that direction.
   claim if basket.all(job => job.current.middle >= job.base.middle) { result.from_pay() >= 0 }

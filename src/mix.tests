@@ -38,3 +38,11 @@ test "a change of pay alone is no change in mix" (jobs: List<(Salary, Salary, We
     compare(jobs.map(((before, after, weight)) => basket_job((before, weight), (after, weight))))
   expect change.from_mix() == 0 and change.from_pay() == change.total()
 }
+
+test "each average is to the nearest dollar, and a half goes up" {
+  (weight, extra) = each((5, 1), (6, 0), (9, 0))
+  low = basket_job((60_000, weight), (70_000, 5))
+  change = compare([low, basket_job((60_001, 5), (70_001, 10))])
+  expect change.base_pay == 60_000 + extra and change.pay_at_base_mix == 70_000 + extra
+  expect change.current_pay == 70_001
+}

@@ -21,8 +21,15 @@ pub data Pay is Json { from: Amount, to: Amount? = none, per: Period }
 // Whole dollars for a full-time year. The limit leaves room for the largest Amount, paid hourly.
 pub type Salary = Int where 1 <= it <= 20_000_000_000
 
+// Whether `dollars` is the whole number nearest to `total / count`. A half goes up.
+pub spec fn is_nearest(dollars: Int, total: Int, count: Int) -> Bool {
+  -count <= 2 * (total - dollars * count) < count
+}
+
 // The middle of the band, to the nearest dollar.
 pub fn Pay.salary(self) -> Salary {
+  claim is_nearest(result, (@from.units + (@to else @from).units) * @per.in_year, 2 * 100)
+
   half_cents = (@from.units + (@to else @from).units) * @per.in_year
   (half_cents + 100) / 200
 }
