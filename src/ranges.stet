@@ -1,5 +1,6 @@
 // Works out the typical range of one group's salaries, limiting each employer's weight.
 import json { Json }
+import ./fractions { Fraction, in_parts, parts }
 import ./pay { Salary }
 
 pub type EmployerCount = Int where 2 <= it <= 10_000
@@ -110,29 +111,22 @@ fn largest_cap(employers: [List<Offer>], share: Percent) -> Int {
   low
 }
 
-// A capped employer's advertisements each weigh a fraction, which is counted in millionths.
-const parts = 1_000_000
-
-// The weight of one employer's offers that pay at most `salary`, in parts. A fraction is rounded
-// up, so that weights which add up to exactly a quartile, such as a third and two thirds, still
-// reach it.
-fn weight_up_to(offers: [Offer], cap: Int, salary: Int) -> Int {
+// Whether the offers that pay at most `salary` have `needed` hundredths of weight. Those of a
+// capped employer each weigh a fraction. The fractions are added exactly, since their sum can be as
+// close as you like to a quartile, on either side.
+fn has_weight_up_to(employers: [List<Offer>], cap: Int, salary: Int, needed: Int) -> Bool {
   proved require cap >= 1
-  claim result == exact_weight_up_to(offers, cap, salary)
+  claim result == (parts_up_to(employers, cap, salary) * 100 >= needed * parts())
 
-  count = offers.count(offer => offer.salary <= salary)
-  if offers.size <= cap { return count * parts }
-  Int((i128(cap * parts) * count + offers.size - 1) / offers.size)
-}
+  var whole = 0, fraction = Fraction.zero()
+  for at, offers in employers {
+    invariant whole * parts() + fraction.in_parts() == parts_up_to(employers[..at], cap, salary)
 
-fn total_up_to(employers: [List<Offer>], cap: Int, salary: Int) -> Int {
-  proved require cap >= 1
-  claim result == employers.sum(offers => exact_weight_up_to(offers, cap, salary))
+    count = offers.count(offer => offer.salary <= salary)
+    if offers.size <= cap { whole += count } else { fraction.add(cap * count, offers.size) }
+  }
 
-  var total = 0
-  for offers in employers { total += weight_up_to(offers, cap, salary) }
-
-  total
+  fraction.is_at_least(needed - whole * 100)
 }
 
 // The lowest salary that has at least `percent` of the weight at or below it.
@@ -148,7 +142,7 @@ fn percentile(
     and reaches(employers, cap, percent, to)
   claim from <= result <= to and is_percentile(employers, cap, percent, result)
 
-  needed = total_weight(employers, cap) * parts * percent
+  needed = total_weight(employers, cap) * percent
   var low = from, high = to
   while low < high {
     invariant from <= low <= high <= to
@@ -156,11 +150,7 @@ fn percentile(
       and reaches(employers, cap, percent, high)
 
     salary = low + (high - low) / 2
-    if total_up_to(employers, cap, salary) * 100 >= needed {
-      high = salary
-    } else {
-      low = salary + 1
-    }
+    if has_weight_up_to(employers, cap, salary, needed) { high = salary } else { low = salary + 1 }
   }
 
   low
@@ -175,15 +165,16 @@ spec fn exact_weight(employers: [List<Offer>], cap: Int) -> Int {
 }
 
 // An employer's weight is spread evenly over its offers.
-spec fn exact_weight_up_to(offers: [Offer], cap: Int, salary: Int) -> Int {
-  if offers.is_empty() { return 0 }
-  count = offers.count(offer => offer.salary <= salary)
-  (min(offers.size, cap) * parts * count + offers.size - 1) / offers.size
+spec fn own_parts_up_to(offers: [Offer], cap: Int, salary: Int) -> Int {
+  in_parts(min(offers.size, cap) * offers.count(offer => offer.salary <= salary), offers.size)
+}
+
+spec fn parts_up_to(employers: [List<Offer>], cap: Int, salary: Int) -> Int {
+  employers.sum(offers => own_parts_up_to(offers, cap, salary))
 }
 
 spec fn reaches(employers: [List<Offer>], cap: Int, percent: Int, salary: Int) -> Bool {
-  employers.sum(offers => exact_weight_up_to(offers, cap, salary)) * 100
-    >= exact_weight(employers, cap) * parts * percent
+  parts_up_to(employers, cap, salary) * 100 >= exact_weight(employers, cap) * percent * parts()
 }
 
 spec fn is_percentile(employers: [List<Offer>], cap: Int, percent: Int, salary: Int) -> Bool {
@@ -195,9 +186,9 @@ proof fn nothing_below(employers: [List<Offer>], cap: Int, lowest: Int) {
     every offer in offers { offer.salary >= lowest }
   }
 
-  claim employers.sum(offers => exact_weight_up_to(offers, cap, lowest - 1)) == 0
+  claim employers.sum(offers => own_parts_up_to(offers, cap, lowest - 1)) == 0
 
-  sum_bounds(employers, offers => exact_weight_up_to(offers, cap, lowest - 1), 0, 0)
+  sum_bounds(employers, offers => own_parts_up_to(offers, cap, lowest - 1), 0, 0)
 }
 
 proof fn nothing_above(employers: [List<Offer>], cap: Int, highest: Int) {
@@ -206,13 +197,13 @@ proof fn nothing_above(employers: [List<Offer>], cap: Int, highest: Int) {
     every offer in offers { offer.salary <= highest }
   }
 
-  claim employers.sum(offers => exact_weight_up_to(offers, cap, highest))
-    == exact_weight(employers, cap) * parts
+  claim employers.sum(offers => own_parts_up_to(offers, cap, highest))
+    == exact_weight(employers, cap) * parts()
 
   sum_scaled(
     employers,
-    parts,
+    parts(),
     offers => min(offers.size, cap),
-    offers => exact_weight_up_to(offers, cap, highest),
+    offers => own_parts_up_to(offers, cap, highest),
   )
 }

@@ -43,6 +43,32 @@ test "thirds that add up to exactly a quartile reach it" {
   expect figures([[1, 9, 9], [2, 9, 9], [3, 9, 9], [9]], method) == (3, 9, 9)
 }
 
+// Each pair is how many of an employer's advertisements pay 60,000, and how many it has in all.
+fn low_and_high(counts: [(Int, Int)]) -> List<List<Salary>> {
+  counts.map(
+    ((low, all)) => List.filled_by(all, at => Salary(if at < low { 60_000 } else { 120_000 }))
+  )
+}
+
+test "weights that are within a millionth of a quartile fall on the right side of it" {
+  // The first two add up to 1 - 1/1,022,117, and then to 1 + 1/1,022,117.
+  others = [(1, 2), (1, 1), (0, 1)]
+  expect figures(low_and_high([(252, 1_009), (760, 1_013)] + others)) == (60_000, 120_000, 120_000)
+  expect figures(low_and_high([(757, 1_009), (253, 1_013)] + others)) == (60_000, 60_000, 120_000)
+}
+
+test "fractions are exact when their common denominator needs more than 128 bits" {
+  // Each two employers have one whole weight at the low salary, so exactly half of it is there.
+  primes =
+    List.filled_by(150, at => 101 + at).filter(n => [2, 3, 5, 7, 11, 13].all(d => n % d != 0))
+  var counts = primes.flat_map(prime => [(1, prime), (prime - 1, prime)]) + [(1, 1), (0, 1)]
+  counts.append(List.filled(100 - counts.size, (1, 2)))
+  method = Method { min_employers: 100, max_share_percent: 1 }
+  expect figures(low_and_high(counts), method)?.1 == 60_000
+  counts[0] = (1, 102)
+  expect figures(low_and_high(counts), method)?.1 == 120_000
+}
+
 test "the smallest and largest salaries" {
   top = 20_000_000_000
   expect figures([[1], [1], [1], [top], [top]]) == (1, 1, top)
