@@ -1,5 +1,8 @@
 // Works out the typical range of one group's salaries, limiting each employer's weight.
+part proofs/ranges
+
 import json { Json }
+import ./counting { distinct, distinct_ignores_order, has_each_once }
 import ./fractions { Fraction, in_parts, parts }
 import ./pay { Salary }
 
@@ -28,26 +31,55 @@ pub data Range is Json {
   weight: Int,
 } where lower <= middle <= upper, weight >= 1
 
+// All that's promised of a range, given the offers that it stands for.
+pub spec fn Range.describes(self, offers: [Offer], method: Method) -> Bool {
+  opaque
+
+  @employers == employers_in(offers).size
+    and @employers >= method.min_employers
+    and @advertisements == offers.size
+    // No employer weighs more than the cap, and that's within the share.
+    and @weight == weight_of(offers, @cap)
+    and 100 <= @cap * 100 <= method.max_share_percent * @weight
+    // The figures are the quartiles under those weights.
+    and is_quartile(offers, @cap, 25, @lower)
+    and is_quartile(offers, @cap, 50, @middle)
+    and is_quartile(offers, @cap, 75, @upper)
+}
+
+pub spec fn employers_in(offers: [Offer]) -> [Int] { distinct(offers.map(offer => offer.employer)) }
+
+spec fn count_from(offers: [Offer], employer: Int) -> Int {
+  offers.count(offer => offer.employer == employer)
+}
+
+spec fn weight_of(offers: [Offer], cap: Int) -> Int {
+  employers_in(offers).sum(employer => min(count_from(offers, employer), cap))
+}
+
+// The weight of one employer's offers that pay at most `salary`. Its own is spread evenly over all
+// of its offers, and nothing is rounded.
+spec fn parts_from(offers: [Offer], employer: Int, cap: Int, salary: Int) -> Int {
+  count = count_from(offers, employer)
+  paying = offers.count(offer => offer.employer == employer and offer.salary <= salary)
+  in_parts(min(count, cap) * paying, count)
+}
+
+spec fn parts_paying(offers: [Offer], cap: Int, salary: Int) -> Int {
+  employers_in(offers).sum(employer => parts_from(offers, employer, cap, salary))
+}
+
+// Whether it's the lowest salary that has at least `percent` of the weight at or below it.
+spec fn is_quartile(offers: [Offer], cap: Int, percent: Int, salary: Int) -> Bool {
+  needed = weight_of(offers, cap) * percent * parts()
+  parts_paying(offers, cap, salary - 1) * 100 < needed <= parts_paying(offers, cap, salary) * 100
+}
+
 // Returns none if the offers come from too few employers.
 pub fn range_of(offers: [Offer], method: Method) -> Range? {
-  claim (result is not none) == (employer_count(offers) >= method.min_employers)
+  claim (result is not none) == (employers_in(offers).size >= method.min_employers)
   claim if result is some(range) {
-    range.employers == employer_count(offers)
-      and range.advertisements == offers.size
-      and range.lower <= range.middle <= range.upper
-  }
-
-  // No employer weighs more than the cap, and that's within the share.
-  claim if result is some(range) {
-    range.weight == exact_weight(by_employer(offers), range.cap)
-      and 100 <= range.cap * 100 <= method.max_share_percent * range.weight
-  }
-
-  // The figures are the quartiles under those weights.
-  claim if result is some(range) {
-    is_percentile(by_employer(offers), range.cap, 25, range.lower)
-      and is_percentile(by_employer(offers), range.cap, 50, range.middle)
-      and is_percentile(by_employer(offers), range.cap, 75, range.upper)
+    range.describes(offers, method) and range.lower <= range.middle <= range.upper
   }
 
   employers = by_employer(offers)
@@ -61,6 +93,10 @@ pub fn range_of(offers: [Offer], method: Method) -> Range? {
   lower = percentile(employers, cap, 25, lowest, highest)
   middle = percentile(employers, cap, 50, lower, highest)
   upper = percentile(employers, cap, 75, middle, highest)
+  proof same_weight(offers, employers, cap)
+  proof same_percentile(offers, employers, cap, 25, lower)
+  proof same_percentile(offers, employers, cap, 50, middle)
+  proof same_percentile(offers, employers, cap, 75, upper)
   Range {
     lower,
     middle,
@@ -73,16 +109,12 @@ pub fn range_of(offers: [Offer], method: Method) -> Range? {
 }
 
 fn by_employer(offers: [Offer]) -> List<List<Offer>> {
-  claim result.size == employer_count(offers)
-  claim result.all_distinct(own => own.first()?.employer)
-  claim every own in result {
-    own.size >= 1 and own == offers.filter(offer => offer.employer == own[0].employer)
-  }
+  claim result.size == employers_in(offers).size
+  claim is_split(offers, result)
 
   groups = offers.group_by(offer => offer.employer)
-  spec distinct = Set.of(offers.map(offer => offer.employer)).keys()
-  proof pigeonhole(groups.keys(), employer => employer, distinct)
-  proof pigeonhole(distinct, employer => employer, groups.keys())
+  proof has_each_once(groups.keys(), offers.map(offer => offer.employer))
+  prove groups.values().map(own => employer_of(own)) == groups.keys()
   groups.values()
 }
 
@@ -154,56 +186,4 @@ fn percentile(
   }
 
   low
-}
-
-// The terms that the claims use.
-
-spec fn employer_count(offers: [Offer]) -> Int { Set.of(offers.map(offer => offer.employer)).size }
-
-spec fn exact_weight(employers: [List<Offer>], cap: Int) -> Int {
-  employers.sum(offers => min(offers.size, cap))
-}
-
-// An employer's weight is spread evenly over its offers.
-spec fn own_parts_up_to(offers: [Offer], cap: Int, salary: Int) -> Int {
-  in_parts(min(offers.size, cap) * offers.count(offer => offer.salary <= salary), offers.size)
-}
-
-spec fn parts_up_to(employers: [List<Offer>], cap: Int, salary: Int) -> Int {
-  employers.sum(offers => own_parts_up_to(offers, cap, salary))
-}
-
-spec fn reaches(employers: [List<Offer>], cap: Int, percent: Int, salary: Int) -> Bool {
-  parts_up_to(employers, cap, salary) * 100 >= exact_weight(employers, cap) * percent * parts()
-}
-
-spec fn is_percentile(employers: [List<Offer>], cap: Int, percent: Int, salary: Int) -> Bool {
-  reaches(employers, cap, percent, salary) and not reaches(employers, cap, percent, salary - 1)
-}
-
-proof fn nothing_below(employers: [List<Offer>], cap: Int, lowest: Int) {
-  require every offers in employers {
-    every offer in offers { offer.salary >= lowest }
-  }
-
-  claim employers.sum(offers => own_parts_up_to(offers, cap, lowest - 1)) == 0
-
-  sum_bounds(employers, offers => own_parts_up_to(offers, cap, lowest - 1), 0, 0)
-}
-
-proof fn nothing_above(employers: [List<Offer>], cap: Int, highest: Int) {
-  require cap >= 1
-  require every offers in employers {
-    every offer in offers { offer.salary <= highest }
-  }
-
-  claim employers.sum(offers => own_parts_up_to(offers, cap, highest))
-    == exact_weight(employers, cap) * parts()
-
-  sum_scaled(
-    employers,
-    parts(),
-    offers => min(offers.size, cap),
-    offers => own_parts_up_to(offers, cap, highest),
-  )
 }

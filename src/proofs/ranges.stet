@@ -1,0 +1,159 @@
+// The code works on a list of offers for each employer. These are the terms of its claims, and the
+// lemmas that tie them to `Range.describes`.
+part of ranges
+
+spec fn exact_weight(employers: [List<Offer>], cap: Int) -> Int {
+  employers.sum(offers => min(offers.size, cap))
+}
+
+// An employer's weight is spread evenly over its offers.
+spec fn own_parts_up_to(offers: [Offer], cap: Int, salary: Int) -> Int {
+  in_parts(min(offers.size, cap) * offers.count(offer => offer.salary <= salary), offers.size)
+}
+
+spec fn parts_up_to(employers: [List<Offer>], cap: Int, salary: Int) -> Int {
+  employers.sum(offers => own_parts_up_to(offers, cap, salary))
+}
+
+spec fn reaches(employers: [List<Offer>], cap: Int, percent: Int, salary: Int) -> Bool {
+  parts_up_to(employers, cap, salary) * 100 >= exact_weight(employers, cap) * percent * parts()
+}
+
+spec fn is_percentile(employers: [List<Offer>], cap: Int, percent: Int, salary: Int) -> Bool {
+  reaches(employers, cap, percent, salary) and not reaches(employers, cap, percent, salary - 1)
+}
+
+proof fn nothing_below(employers: [List<Offer>], cap: Int, lowest: Int) {
+  require every offers in employers {
+    every offer in offers { offer.salary >= lowest }
+  }
+
+  claim employers.sum(offers => own_parts_up_to(offers, cap, lowest - 1)) == 0
+
+  sum_bounds(employers, offers => own_parts_up_to(offers, cap, lowest - 1), 0, 0)
+}
+
+proof fn nothing_above(employers: [List<Offer>], cap: Int, highest: Int) {
+  require cap >= 1
+  require every offers in employers {
+    every offer in offers { offer.salary <= highest }
+  }
+
+  claim employers.sum(offers => own_parts_up_to(offers, cap, highest))
+    == exact_weight(employers, cap) * parts()
+
+  sum_scaled(
+    employers,
+    parts(),
+    offers => min(offers.size, cap),
+    offers => own_parts_up_to(offers, cap, highest),
+  )
+}
+
+spec fn employer_of(own: [Offer]) -> Int { own.first()?.employer else 0 }
+
+// Whether there's one list for each employer, with just that employer's offers.
+spec fn is_split(offers: [Offer], employers: [List<Offer>]) -> Bool {
+  is_permutation(employers.map(own => employer_of(own)), employers_in(offers))
+    and every own in employers {
+      own.size >= 1 and own == offers.filter(offer => offer.employer == employer_of(own))
+    }
+}
+
+proof fn same_weight(offers: [Offer], employers: [List<Offer>], cap: Int) {
+  require is_split(offers, employers)
+  claim exact_weight(employers, cap) == weight_of(offers, cap)
+
+  numbers = employers.map(own => employer_of(own))
+  permutation_sum(numbers, employers_in(offers), employer => min(count_from(offers, employer), cap))
+  sum_same(
+    employers,
+    own => min(own.size, cap),
+    own => min(count_from(offers, employer_of(own)), cap),
+  )
+}
+
+proof fn same_parts(offers: [Offer], employers: [List<Offer>], cap: Int, salary: Int) {
+  require is_split(offers, employers)
+  claim parts_up_to(employers, cap, salary) == parts_paying(offers, cap, salary)
+
+  numbers = employers.map(own => employer_of(own))
+  permutation_sum(
+    numbers,
+    employers_in(offers),
+    employer => parts_from(offers, employer, cap, salary),
+  )
+  prove every own in employers {
+    own_parts_up_to(own, cap, salary) == parts_from(offers, employer_of(own), cap, salary)
+  } by {
+    same_own_parts(offers, employer_of(own), cap, salary)
+  }
+
+  sum_same(
+    employers,
+    own => own_parts_up_to(own, cap, salary),
+    own => parts_from(offers, employer_of(own), cap, salary),
+  )
+}
+
+proof fn same_own_parts(offers: [Offer], employer: Int, cap: Int, salary: Int) {
+  claim own_parts_up_to(offers.filter(offer => offer.employer == employer), cap, salary)
+    == parts_from(offers, employer, cap, salary)
+}
+
+proof fn same_percentile(
+  offers: [Offer],
+  employers: [List<Offer>],
+  cap: Int,
+  percent: Int,
+  salary: Int,
+) {
+  require is_split(offers, employers), is_percentile(employers, cap, percent, salary)
+  claim is_quartile(offers, cap, percent, salary)
+
+  same_weight(offers, employers, cap)
+  same_parts(offers, employers, cap, salary)
+  same_parts(offers, employers, cap, salary - 1)
+}
+
+// The order of the offers makes no difference to a range.
+pub proof fn order_is_ignored(a: [Offer], b: [Offer], range: Range, method: Method) {
+  require is_permutation(a, b)
+  claim range.describes(a, method) == range.describes(b, method)
+
+  same_employers(a, b)
+  same_totals(a, b, range.cap, range.lower)
+  same_totals(a, b, range.cap, range.lower - 1)
+  same_totals(a, b, range.cap, range.middle)
+  same_totals(a, b, range.cap, range.middle - 1)
+  same_totals(a, b, range.cap, range.upper)
+  same_totals(a, b, range.cap, range.upper - 1)
+}
+
+pub proof fn same_employers(a: [Offer], b: [Offer]) {
+  require is_permutation(a, b)
+  claim is_permutation(employers_in(a), employers_in(b))
+  claim employers_in(a).size == employers_in(b).size
+
+  permutation_map(a, b, offer => offer.employer)
+  distinct_ignores_order(a.map(offer => offer.employer), b.map(offer => offer.employer))
+}
+
+proof fn same_totals(a: [Offer], b: [Offer], cap: Int, salary: Int) {
+  require is_permutation(a, b)
+  claim weight_of(a, cap) == weight_of(b, cap)
+  claim parts_paying(a, cap, salary) == parts_paying(b, cap, salary)
+
+  same_employers(a, b)
+  prove every employer in employers_in(a) {
+    count_from(a, employer) == count_from(b, employer)
+      and parts_from(a, employer, cap, salary) == parts_from(b, employer, cap, salary)
+  }
+
+  permutation_sum(employers_in(a), employers_in(b), employer => min(count_from(b, employer), cap))
+  permutation_sum(
+    employers_in(a),
+    employers_in(b),
+    employer => parts_from(b, employer, cap, salary),
+  )
+}
