@@ -11,9 +11,11 @@ pub fn Classification.has(self, group: Group) -> Bool {
   @occupations.nodes.has(group.occupation) and @regions.nodes.has(group.region)
 }
 
-pub fn Classification.contains(self, wider: Group, group: Group) -> Bool {
-  @occupations.lineage(group.occupation).has(wider.occupation)
-    and @regions.lineage(group.region).has(wider.region)
+pub spec fn Classification.contains(self, wider: Group, group: Group) -> Bool {
+  opaque
+
+  @occupations.is_within(group.occupation, wider.occupation)
+    and @regions.is_within(group.region, wider.region)
 }
 
 // The group itself, and then each group that contains it, in the order to try them. The job says
@@ -23,13 +25,24 @@ pub fn Classification.contains(self, wider: Group, group: Group) -> Bool {
 pub fn Classification.widenings(self, group: Group) -> List<Group> {
   claim result.size >= 1 and result[0] == group
   claim every wider in result { @contains(wider, group) }
+  claim every wider: Group { result.has(wider) == @contains(wider, group) }
+  claim result.all_distinct(wider => wider)
 
+  occupations = @occupations.lineage(group.occupation)
   regions = @regions.lineage(group.region)
   var groups = List<Group>()
-  for at, occupation in @occupations.lineage(group.occupation) {
+  for at, occupation in occupations {
     invariant if at == 0 { groups.is_empty() } else { groups.first() == group }
+    invariant groups.all_distinct(wider => wider)
+    invariant every wider: Group {
+      groups.has(wider) == (occupations[..at].has(wider.occupation) and regions.has(wider.region))
+    }
 
-    groups.append(regions.map(region => Group { occupation, region }))
+    row = regions.map(region => Group { occupation, region })
+    prove not occupations[..at].has(occupation)
+    prove row.all_distinct(wider => wider)
+    prove every wider in row { not groups.has(wider) }
+    groups.append(row)
   }
 
   groups
@@ -37,10 +50,46 @@ pub fn Classification.widenings(self, group: Group) -> List<Group> {
 
 // For each group that contains any of these jobs, their positions in the list.
 pub fn Classification.gather(self, jobs: [Group]) -> Map<Group, List<Size>> {
+  claim every group: Group {
+    result.has(group) == not @positions_in(group, jobs, jobs.size).is_empty()
+  }
+
+  claim every group, members in result { members == @positions_in(group, jobs, jobs.size) }
+
   var members = Map<Group, List<Size>>()
   for at, job in jobs {
-    for group in @widenings(job) { members.get_or_insert(group, []).push(at) }
+    invariant every group: Group { @is_gathered(members, group, jobs, at) }
+
+    wider = @widenings(job)
+    for done, group in wider {
+      invariant every other: Group {
+        @is_gathered(members, other, jobs, if wider[..done].has(other) { at + 1 } else { at })
+      }
+
+      members.get_or_insert(group, []).push(at)
+    }
   }
 
   members
+}
+
+// Which of the first `count` jobs are in the group.
+pub spec fn Classification.positions_in(self, group: Group, jobs: [Group], count: Int) -> [Int] {
+  if count <= 0 or count > jobs.size { return [] }
+  earlier = @positions_in(group, jobs, count - 1)
+  if @contains(group, jobs[count - 1]) { earlier + [count - 1] } else { earlier }
+}
+
+spec fn Classification.is_gathered(
+  self,
+  members: Map<Group, List<Size>>,
+  group: Group,
+  jobs: [Group],
+  count: Int,
+) -> Bool {
+  positions = @positions_in(group, jobs, count)
+  match members.get(group) {
+    some(found) => found.size > 0 and found == positions
+    none => positions.is_empty()
+  }
 }

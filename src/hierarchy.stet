@@ -32,17 +32,67 @@ pub fn Hierarchy.node(self, code: Str) -> read Node {
 
 pub spec fn Hierarchy.parent_of(self, code: Str) -> Code? { @nodes.get(code)?.parent }
 
+// The code that's this many steps above, or the root if that comes first.
+spec fn Hierarchy.above(self, code: Text, steps: Int) -> Text {
+  if steps <= 0 { return code }
+  below = @above(code, steps - 1)
+  @parent_of(below) else below
+}
+
+// Whether the code is `wider`, or anywhere below it.
+pub spec fn Hierarchy.is_within(self, code: Text, wider: Text) -> Bool {
+  any steps in 0..max_levels { @above(code, steps) == wider }
+}
+
+// For an employer, this is its ultimate owner.
+pub spec fn Hierarchy.root_of(self, code: Text) -> Text { @above(code, max_levels) }
+
 // The code, its parent, and so on up to its root.
 pub fn Hierarchy.lineage(self, code: Str) -> List<Text> {
   claim result.size >= 1 and result[0] == code
   claim every at in 1..result.size { @parent_of(result[at - 1]) == result[at] }
   claim @parent_of(result[result.size - 1]) is none
+  claim result[result.size - 1] == @root_of(code)
+  claim every wider: Text { result.has(wider) == @is_within(code, wider) }
+  claim result.all_distinct(wider => wider)
 
   var codes: List<Text> = [code]
   while @node(codes[codes.size - 1]).parent is some(parent) {
+    invariant 1 <= codes.size <= max_levels
+    invariant every at in 0..codes.size { codes[at] == @above(code, at) }
+    invariant every at in 1..codes.size { @parent_of(codes[at - 1]) == codes[at] }
+
     if codes.size >= max_levels { panic("the routes refuse a cycle or a deeper tree") }
     codes.push(parent)
   }
 
+  prove every steps in codes.size..=max_levels { @above(code, steps) == codes[codes.size - 1] } by {
+    stays_at_root(self, code, codes.size - 1, steps)
+  }
+
+  prove every j in 0..codes.size {
+    every i in 0..j { codes[i] != codes[j] }
+  } by {
+    never_repeats(self, codes)
+  }
+
   codes
+}
+
+proof fn stays_at_root(tree: Hierarchy, code: Text, steps: Int, more: Int) {
+  require 0 <= steps <= more, tree.parent_of(tree.above(code, steps)) is none
+  claim tree.above(code, more) == tree.above(code, steps)
+
+  if steps < more { stays_at_root(tree, code, steps, more - 1) }
+}
+
+// A path that came back to a code would go round for ever, and not end at a root.
+proof fn never_repeats(tree: Hierarchy, path: [Text]) {
+  require path.size >= 1, tree.parent_of(path[path.size - 1]) is none
+  require every at in 1..path.size { tree.parent_of(path[at - 1]) == path[at] }
+  claim every j in 0..path.size {
+    every i in 0..j { path[i] != path[j] }
+  }
+
+  if path.size > 1 { never_repeats(tree, path[1..]) }
 }
