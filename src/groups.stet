@@ -75,6 +75,8 @@ pub fn Classification.gather(self, jobs: [Group]) -> Map<Group, List<Size>> {
 
 // Which of the first `count` jobs are in the group.
 pub spec fn Classification.positions_in(self, group: Group, jobs: [Group], count: Int) -> [Int] {
+  claim every at in result { 0 <= at < count and at < jobs.size }
+
   if count <= 0 or count > jobs.size { return [] }
   earlier = @positions_in(group, jobs, count - 1)
   if @contains(group, jobs[count - 1]) { earlier + [count - 1] } else { earlier }

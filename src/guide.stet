@@ -1,9 +1,11 @@
 // The content of an edition. It has its own copy of everything that its figures depend on, so
 // nothing that's loaded or reorganized later can reach it.
+part proofs/guide
+
 import server/store
 import ./groups { Classification, Group }
 import ./mix { BasketJob, Change }
-import ./ranges { Method, Offer, Range }
+import ./ranges { Method, Offer, Range, employers_in, is_range_of }
 
 // One year's offers, by job.
 pub type Jobs = Map<Group, List<Offer>>
@@ -23,7 +25,53 @@ pub type Guide {
 
 pub Guide is store.Row
 
+pub spec fn offers_for(jobs: Jobs, job: Group) -> [Offer] { jobs.get(job) else [] }
+
+// The offers for every job in the group.
+pub spec fn offers_in(classification: Classification, jobs: Jobs, group: Group) -> [Offer] {
+  jobs.entry_list()
+    .flat_map(job => if classification.contains(group, job.key) { job.value } else { [] })
+}
+
+// Whether it has the jobs with enough employers in both years, each once and with its own ranges.
+pub spec fn is_basket_of(basket: [BasketJob], method: Method, base_jobs: Jobs, jobs: Jobs) -> Bool {
+  basket.all_distinct(entry => entry.job)
+    and (every entry in basket {
+      entry.base.describes(offers_for(base_jobs, entry.job), method)
+        and entry.current.describes(offers_for(jobs, entry.job), method)
+    })
+    and every job: Group {
+      basket.any(entry => entry.job == job)
+        or employers_in(offers_for(base_jobs, job)).size < method.min_employers
+        or employers_in(offers_for(jobs, job)).size < method.min_employers
+    }
+}
+
+// Whether there's a change exactly if the group has jobs in the basket, and it sums up just those.
+pub spec fn is_change_of(
+  found: Change?,
+  classification: Classification,
+  basket: [BasketJob],
+  group: Group,
+) -> Bool {
+  inside = basket.filter(entry => classification.contains(group, entry.job))
+  match found {
+    some(change) => not inside.is_empty() and change.sums_up(inside)
+    none => inside.is_empty()
+  }
+}
+
 pub fn draft(method: Method, classification: Classification, base_jobs: Jobs, jobs: Jobs) -> Guide {
+  claim result.method == method and identical(result.classification, classification)
+  claim every group: Group {
+    is_range_of(result.ranges.get(group), offers_in(classification, jobs, group), method)
+  }
+
+  claim is_basket_of(result.basket, method, base_jobs, jobs)
+  claim every group: Group {
+    is_change_of(result.changes.get(group), classification, result.basket, group)
+  }
+
   basket = basket_of(method, base_jobs, jobs)
   changes = changes_by_group(classification, basket)
   Guide {
@@ -41,12 +89,38 @@ fn ranges_by_group(
   jobs: Jobs,
 ) -> Map<Group, Range> {
   claim every _, range in result { range.employers >= method.min_employers }
+  claim every group: Group {
+    is_range_of(result.get(group), offers_in(classification, jobs, group), method)
+  }
 
   offers_by_job = jobs.values()
+  gathered = classification.gather(jobs.keys())
+  prove every group: Group {
+    gathered.has(group) or offers_in(classification, jobs, group).is_empty()
+  } by {
+    gathers_offers(classification, jobs, group, jobs.size)
+  }
+
   var found = Map<Group, Range>()
-  for group, members in classification.gather(jobs.keys()) {
+  for group, members in gathered {
+    invariant every _, range in found { range.employers >= method.min_employers }
+    invariant every other: Group {
+      if _rest.has(other) {
+        not found.has(other)
+      } else {
+        is_range_of(found.get(other), offers_in(classification, jobs, other), method)
+      }
+    }
+
     var offers = List<Offer>()
-    for at in members { offers.extend(offers_by_job[at]) }
+    for done, at in members {
+      invariant offers == offers_at(jobs, members[..done])
+
+      offers.extend(offers_by_job[at])
+    }
+
+    proof gathers_offers(classification, jobs, group, jobs.size)
+    prove identical(offers, offers_in(classification, jobs, group))
     if ranges.range_of(offers, method) is some(range) { found[group] = range }
   }
 
@@ -54,8 +128,24 @@ fn ranges_by_group(
 }
 
 fn basket_of(method: Method, base_jobs: Jobs, jobs: Jobs) -> List<BasketJob> {
+  claim is_basket_of(result, method, base_jobs, jobs)
+
   var basket = List<BasketJob>()
   for job, offers in jobs {
+    invariant basket.all_distinct(entry => entry.job)
+    invariant every entry in basket {
+      not _rest.has(entry.job)
+        and entry.base.describes(offers_for(base_jobs, entry.job), method)
+        and entry.current.describes(offers_for(jobs, entry.job), method)
+    }
+
+    invariant every other: Group {
+      _rest.has(other)
+        or basket.any(entry => entry.job == other)
+        or employers_in(offers_for(base_jobs, other)).size < method.min_employers
+        or employers_in(offers_for(jobs, other)).size < method.min_employers
+    }
+
     base = ranges.range_of(base_jobs.get(job) else continue, method) else continue
     current = ranges.range_of(offers, method) else continue
     basket.push(BasketJob { job, base, current })
@@ -66,9 +156,32 @@ fn basket_of(method: Method, base_jobs: Jobs, jobs: Jobs) -> List<BasketJob> {
 }
 
 fn changes_by_group(classification: Classification, basket: [BasketJob]) -> Map<Group, Change> {
+  claim every group: Group {
+    is_change_of(result.get(group), classification, basket, group)
+  }
+
+  jobs = basket.map(entry => entry.job)
+  gathered = classification.gather(jobs)
+  prove every group: Group {
+    gathered.has(group) or is_change_of(none, classification, basket, group)
+  } by {
+    gathers_basket(classification, basket, jobs, group, basket.size)
+  }
+
   var found = Map<Group, Change>()
-  for group, members in classification.gather(basket.map(entry => entry.job)) {
-    found[group] = mix.compare(members.map(at => basket[at]))
+  for group, members in gathered {
+    invariant every other: Group {
+      if _rest.has(other) {
+        not found.has(other)
+      } else {
+        is_change_of(found.get(other), classification, basket, other)
+      }
+    }
+
+    inside = members.map(at => basket[at])
+    proof gathers_basket(classification, basket, jobs, group, basket.size)
+    prove identical(inside, basket.filter(entry => classification.contains(group, entry.job)))
+    found[group] = mix.compare(inside)
   }
 
   found

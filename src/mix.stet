@@ -26,6 +26,8 @@ pub fn Change.total(self) -> Int { @current_pay - @base_pay }
 
 // Whether each pay is these jobs' weighted average, to the nearest dollar.
 pub spec fn Change.sums_up(self, basket: [BasketJob]) -> Bool {
+  opaque
+
   base_weight = basket.sum(job => job.base.weight)
   @jobs == basket.size
     and @advertisements == basket.sum(job => job.current.advertisements)

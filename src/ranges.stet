@@ -47,6 +47,14 @@ pub spec fn Range.describes(self, offers: [Offer], method: Method) -> Bool {
     and is_quartile(offers, @cap, 75, @upper)
 }
 
+// Whether there's a range exactly if the offers come from enough employers, and it describes them.
+pub spec fn is_range_of(found: Range?, offers: [Offer], method: Method) -> Bool {
+  match found {
+    some(range) => range.describes(offers, method)
+    none => employers_in(offers).size < method.min_employers
+  }
+}
+
 pub spec fn employers_in(offers: [Offer]) -> [Int] { distinct(offers.map(offer => offer.employer)) }
 
 spec fn count_from(offers: [Offer], employer: Int) -> Int {
