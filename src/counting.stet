@@ -20,3 +20,44 @@ pub proof fn has_each_once(once: [Int], items: [Int]) {
   require every item in once + items { once.has(item) == items.has(item) }
   claim is_permutation(once, distinct(items))
 }
+
+// The total, if no item counts more than `cap` times.
+pub spec fn capped_size<T: Exact>(items: [T], cap: Int) -> Int {
+  distinct(items).sum(item => min(items.count_of(item), cap))
+}
+
+// Whether one list is the other with new names for its items, such as numbers in place of codes.
+pub spec fn is_renaming<A: Exact, B: Exact>(a: [A], b: [B]) -> Bool {
+  a.size == b.size and every i in 0..a.size {
+    every j in 0..a.size { identical(a[i], a[j]) == identical(b[i], b[j]) }
+  }
+}
+
+pub proof fn counts_ignore_names<A: Exact, B: Exact>(a: [A], b: [B], cap: Int) {
+  require is_renaming(a, b)
+  claim distinct(a).size == distinct(b).size and capped_size(a, cap) == capped_size(b, cap)
+
+  prove every i in 0..a.size { a.count_of(a[i]) == b.count_of(b[i]) } by {
+    same_count(a, b, i, a.size)
+  }
+
+  same_sum(a, b, a.size, item => min(a.count_of(item), cap), item => min(b.count_of(item), cap))
+}
+
+proof fn same_count<A: Exact, B: Exact>(a: [A], b: [B], at: Int, end: Int) {
+  require is_renaming(a, b), 0 <= at < a.size, 0 <= end <= a.size
+  claim a[..end].count_of(a[at]) == b[..end].count_of(b[at])
+
+  if end > 0 { same_count(a, b, at, end - 1) }
+}
+
+proof fn same_sum<A: Exact, B: Exact>(a: [A], b: [B], end: Int, f: fn(A) -> Int, g: fn(B) -> Int) {
+  require is_renaming(a, b), 0 <= end <= a.size, every i in 0..a.size { f(a[i]) == g(b[i]) }
+  claim distinct(a[..end]).size == distinct(b[..end]).size
+  claim distinct(a[..end]).sum(f) == distinct(b[..end]).sum(g)
+
+  if end > 0 {
+    same_sum(a, b, end - 1, f, g)
+    same_count(a, b, end - 1, end - 1)
+  }
+}

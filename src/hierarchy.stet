@@ -33,7 +33,7 @@ pub fn Hierarchy.node(self, code: Str) -> read Node {
 pub spec fn Hierarchy.parent_of(self, code: Str) -> Code? { @nodes.get(code)?.parent }
 
 // The code that's this many steps above, or the root if that comes first.
-spec fn Hierarchy.above(self, code: Text, steps: Int) -> Text {
+pub spec fn Hierarchy.above(self, code: Text, steps: Int) -> Text {
   if steps <= 0 { return code }
   below = @above(code, steps - 1)
   @parent_of(below) else below

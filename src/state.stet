@@ -38,6 +38,10 @@ pub data AdvertisementIndexes { year: store.Index<Int>, node: store.Index<NodeKe
 
 pub AdvertisementIndexes is store.Indexes<Text, Advertisement> {
   fn add_keys(edit self, _id: Text, advertisement: Advertisement) {
+    claim every year: Int {
+      @year.has(year) == ((old @year).has(year) or year == advertisement.posted_on.year)
+    }
+
     @year.add(advertisement.posted_on.year)
     for kind in Kind.all { @node.add((kind.name, advertisement.code_in(kind))) }
   }

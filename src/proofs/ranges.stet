@@ -157,3 +157,13 @@ proof fn same_totals(a: [Offer], b: [Offer], cap: Int, salary: Int) {
     employer => parts_from(b, employer, cap, salary),
   )
 }
+
+pub proof fn weight_is_capped(range: Range, offers: [Offer], method: Method) {
+  require range.describes(offers, method)
+  claim range.weight == counting.capped_size(offers.map(offer => offer.employer), range.cap)
+
+  numbers = offers.map(offer => offer.employer)
+  prove every employer in employers_in(offers) {
+    count_from(offers, employer) == numbers.count_of(employer)
+  }
+}
