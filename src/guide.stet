@@ -202,6 +202,9 @@ pub fn Guide.figure(self, group: Group) -> Figure? {
   // A group that has its own range is never pooled.
   claim if @ranges.has(group) { result?.scope == group }
   claim (result is none) == @classification.widenings(group).all(scope => not @ranges.has(scope))
+  claim every scope, _ in @ranges {
+    result is not none or not @classification.contains(scope, group)
+  }
 
   for scope in @classification.widenings(group) {
     if @ranges.get(scope) is some(range) { return Figure { scope, range } }
@@ -221,6 +224,9 @@ pub fn Guide.comparison(self, group: Group) -> Comparison? {
   }
 
   claim if @changes.has(group) { result?.scope == group }
+  claim every scope, _ in @changes {
+    result is not none or not @classification.contains(scope, group)
+  }
 
   for scope in @classification.widenings(group) {
     if @changes.get(scope) is some(change) { return Comparison { scope, change } }

@@ -131,6 +131,23 @@ test "a job that's thin in either year is left out of the mix" {
   expect found?.change.jobs == 1 and found?.change.from_pay() == 1_000
 }
 
+// A released edition is widened as it's read, so another order would change its replies.
+test "a comparison is of the first wider group that has a job in the basket" (
+  jobs: List<(Occupation, Region)>,
+) {
+  ads = jobs.flat_map(((occupation, region)) => from_each(occupation, region, [0, 1, 2]))
+  guide = draft(three, board(), jobs_of(ads), jobs_of(ads))
+  for occupation in Occupation.all {
+    for region in Region.all {
+      scopes = occupations_above(occupation)
+        .flat_map(wider => regions_above(region).map(place => (wider, place)))
+      first = scopes.first_where(((wider, place)) => ads.any(ad => ad.is_in(wider, place)))
+      expect guide.comparison(group(occupation, region))?.scope
+        == first.map(((wider, place)) => group(wider, place))
+    }
+  }
+}
+
 test "one employer's flood of a job doesn't move the mix" {
   ads = from_each(:nurse, :perth, [0, 1, 2]) + paying(60, from_each(:nurse, :sydney, [0, 1, 2]))
   flood = List.filled(500, ads[0])

@@ -73,3 +73,12 @@ pub fn compare(basket: [BasketJob]) -> Change {
 
 // To the nearest dollar.
 fn average(total: Int, weight: Int) -> Salary { (total + weight / 2) / weight }
+
+// Whatever a guide holds that sums up some jobs, it never passes off a change of mix as one of pay,
+// or the other way round.
+pub proof fn pay_and_mix_are_apart(change: Change, basket: [BasketJob]) {
+  require not basket.is_empty(), change.sums_up(basket)
+  claim if basket.all(job => job.current.middle >= job.base.middle) { change.from_pay() >= 0 }
+  claim if basket.all(job => job.current.middle <= job.base.middle) { change.from_pay() <= 0 }
+  claim if basket.all(job => job.current.weight == job.base.weight) { change.from_mix() == 0 }
+}
