@@ -63,3 +63,27 @@ pub fn read_edition<T: Copy + Owned>(
     reply(edition, content)
   })
 }
+
+type Outcome = opened(Edition, Frozen<Guide>) | refused(error.Error)
+
+fn outcome_of(state: State, reader: Reader, id: Str) -> Outcome {
+  (edition, content) = open_edition(state, reader, id) catch refusal { return :refused(refusal) }
+  :opened(edition, content)
+}
+
+// Whichever edition the public asks for, discarding a draft makes no difference to what they're
+// given, or to how they're refused. Nothing calls this: it's here to be proved.
+pub fn hides_drafts(edit state: State, reader: Reader, asked: Str, draft: Str) -> ProofOnly<Bool>
+    fails nothing {
+  claim result
+
+  if reader.caller is not none or state.editions.get(draft)?.released_at is not none {
+    return proof_only(true)
+  }
+
+  before = outcome_of(state, reader, asked)
+  state.editions.remove(draft)
+  state.guides.remove(draft)
+  after = outcome_of(state, reader, asked)
+  proof_only(identical(before, after))
+}

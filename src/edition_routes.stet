@@ -88,14 +88,25 @@ fn draft(analyst: Analyst, request: Request, new: NewEdition) -> Response {
 }
 
 fn list(reader: Reader, request: Request, wanted: Wanted) -> Page<EditionView> {
-  database.read(request, state => {
-    newest_first = state.editions.all().reversed()
-    page = newest_first.page(wanted.from, wanted.limit, (id, edition) => {
-      if access.may_see(reader, edition) { view(id, edition, state.guide_of(id)) } else { none }
-    })
+  database.read(request, state => page_of_editions(state, reader, wanted))
+}
 
-    Page { items: page.items, next: page.next }
+fn page_of_editions(state: State, reader: Reader, wanted: Wanted) -> Page<EditionView> {
+  // Each item is made from just its edition's two rows, and the public gets only released ones.
+  claim every item in result.items {
+    state.editions.row(item.id) is some(edition)
+      and state.guides.row(item.id) is some(content)
+      and item == view(item.id, edition, content)
+      and (edition.released_at is not none or reader.caller is not none)
+  }
+
+  newest_first = state.editions.all().reversed()
+  page = newest_first.page<(Text, Edition)>(wanted.from, wanted.limit, (id, edition) => {
+    if access.may_see(reader, edition) { (id, edition) } else { none }
   })
+
+  items = page.items.map(((id, edition)) => view(id, edition, state.guide_of(id)))
+  Page { items, next: page.next }
 }
 
 fn show(reader: Reader, request: Request, id: Str) -> EditionView {

@@ -102,3 +102,20 @@ test "the public gets the same replies whether or not there's a draft" {
     expect paths.map(path => anonymous().get(path).body) == with_draft
   })
 }
+
+test "drafts between releases make no difference to the public's pages or cursors" {
+  with_board(ann => {
+    advertise(ann, "nurse", "perth", 2026, five_salaries)
+    (editions, eve) = (List.filled_by(5, _ => drafted(ann)), hire("eve", "editor"))
+    for at in [1, 3] {
+      expect eve.post("{editions[at]}/release", "").status() == 200
+    }
+
+    next = anonymous().get("/editions?limit=1").text_at("next")
+    paths = ["/editions", "/editions?limit=1", "/editions?limit=2", "/editions?limit=1&from={next}"]
+    with_drafts = paths.map(path => anonymous().get(path).body)
+    expect editions[1].ends_with(anonymous().get(paths[3]).text_at("items.0.id"))
+    for at in [0, 2, 4] { expect ann.delete(editions[at]).status() == 204 }
+    expect paths.map(path => anonymous().get(path).body) == with_drafts
+  })
+}
