@@ -37,18 +37,7 @@ pub proof fn counts_ignore_names<A: Exact, B: Exact>(a: [A], b: [B], cap: Int) {
   require is_renaming(a, b)
   claim distinct(a).size == distinct(b).size and capped_size(a, cap) == capped_size(b, cap)
 
-  prove every i in 0..a.size { a.count_of(a[i]) == b.count_of(b[i]) } by {
-    same_count(a, b, i, a.size)
-  }
-
   same_sum(a, b, a.size, item => min(a.count_of(item), cap), item => min(b.count_of(item), cap))
-}
-
-proof fn same_count<A: Exact, B: Exact>(a: [A], b: [B], at: Int, end: Int) {
-  require is_renaming(a, b), 0 <= at < a.size, 0 <= end <= a.size
-  claim a[..end].count_of(a[at]) == b[..end].count_of(b[at])
-
-  if end > 0 { same_count(a, b, at, end - 1) }
 }
 
 proof fn same_sum<A: Exact, B: Exact>(a: [A], b: [B], end: Int, f: fn(A) -> Int, g: fn(B) -> Int) {
@@ -56,8 +45,5 @@ proof fn same_sum<A: Exact, B: Exact>(a: [A], b: [B], end: Int, f: fn(A) -> Int,
   claim distinct(a[..end]).size == distinct(b[..end]).size
   claim distinct(a[..end]).sum(f) == distinct(b[..end]).sum(g)
 
-  if end > 0 {
-    same_sum(a, b, end - 1, f, g)
-    same_count(a, b, end - 1, end - 1)
-  }
+  if end > 0 { same_sum(a, b, end - 1, f, g) }
 }

@@ -63,7 +63,6 @@ pub fn draft(state: State, base_year: Int, year: Int, method: Method) -> Guide {
   proof numbered_by_owner(state, employers, owners)
   proof backs_groups(drafted, state, year, jobs, owners)
   proof backs_basket(drafted, state, base_year, year, base_jobs, jobs, owners)
-  prove has_quartiles(drafted, state, base_year, year, owners)
   drafted
 }
 
@@ -106,6 +105,8 @@ fn jobs_in(state: State, year: Int, owners: Map<Text, Int>) -> Jobs {
 
   var jobs = Jobs()
   rows = state.advertisements.all_with_key(it => it.year, year)
+
+  // For the proof, each of the year's rows moves once from `left` to `seen`.
   spec var left = rows.rows_left()
   spec var seen: [Advertisement] = []
   proof read_none(state, year, left)

@@ -72,7 +72,4 @@ pub fn Fraction.is_at_least(self, hundredths: Int) -> Bool {
 proof fn same_side(top: Int, bottom: Int, other_top: Int, other_bottom: Int, hundredths: Int) {
   require bottom >= 1, other_bottom >= 1, other_top * bottom == top * other_bottom
   claim (top * 100 >= bottom * hundredths) == (other_top * 100 >= other_bottom * hundredths)
-
-  prove (top * 100 - bottom * hundredths) * other_bottom
-    == (other_top * 100 - other_bottom * hundredths) * bottom
 }

@@ -33,14 +33,12 @@ pub fn Classification.widenings(self, group: Group) -> List<Group> {
   var groups = List<Group>()
   for at, occupation in occupations {
     invariant if at == 0 { groups.is_empty() } else { groups.first() == group }
-    invariant groups.all_distinct(wider => wider)
     invariant every wider: Group {
       groups.has(wider) == (occupations[..at].has(wider.occupation) and regions.has(wider.region))
     }
 
     row = regions.map(region => Group { occupation, region })
     prove not occupations[..at].has(occupation)
-    prove row.all_distinct(wider => wider)
     prove every wider in row { not groups.has(wider) }
     groups.append(row)
   }

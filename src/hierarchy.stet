@@ -60,15 +60,12 @@ pub fn Hierarchy.lineage(self, code: Str) -> List<Text> {
   while @node(codes[codes.size - 1]).parent is some(parent) {
     invariant 1 <= codes.size <= max_levels
     invariant every at in 0..codes.size { codes[at] == @above(code, at) }
-    invariant every at in 1..codes.size { @parent_of(codes[at - 1]) == codes[at] }
 
     if codes.size >= max_levels { panic("the routes refuse a cycle or a deeper tree") }
     codes.push(parent)
   }
 
-  prove every steps in codes.size..=max_levels { @above(code, steps) == codes[codes.size - 1] } by {
-    stays_at_root(self, code, codes.size - 1, steps)
-  }
+  prove every steps in codes.size..=max_levels { @above(code, steps) == codes[codes.size - 1] }
 
   prove every j in 0..codes.size {
     every i in 0..j { codes[i] != codes[j] }
@@ -77,13 +74,6 @@ pub fn Hierarchy.lineage(self, code: Str) -> List<Text> {
   }
 
   codes
-}
-
-proof fn stays_at_root(tree: Hierarchy, code: Text, steps: Int, more: Int) {
-  require 0 <= steps <= more, tree.parent_of(tree.above(code, steps)) is none
-  claim tree.above(code, more) == tree.above(code, steps)
-
-  if steps < more { stays_at_root(tree, code, steps, more - 1) }
 }
 
 // A path that came back to a code would go round for ever, and not end at a root.

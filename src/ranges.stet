@@ -101,10 +101,13 @@ pub fn range_of(offers: [Offer], method: Method) -> Range? {
   lower = percentile(employers, cap, 25, lowest, highest)
   middle = percentile(employers, cap, 50, lower, highest)
   upper = percentile(employers, cap, 75, middle, highest)
+
+  // What was found from the employers' lists holds of the offers as a whole.
   proof same_weight(offers, employers, cap)
   proof same_percentile(offers, employers, cap, 25, lower)
   proof same_percentile(offers, employers, cap, 50, middle)
   proof same_percentile(offers, employers, cap, 75, upper)
+
   Range {
     lower,
     middle,

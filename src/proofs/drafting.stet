@@ -123,11 +123,6 @@ proof fn offers_of_job(jobs: Jobs, state: State, year: Int, numbers: Map<Text, I
     guide.offers_for(jobs, job),
     ads_for(state, year, job).map(ad => offer_of(ad, numbers)),
   )
-
-  prove every offer: Offer {
-    guide.offers_for(jobs, job).count_of(offer)
-      == ads_for(state, year, job).map(ad => offer_of(ad, numbers)).count_of(offer)
-  }
 }
 
 // This counts one offer in the first `end` jobs.
@@ -185,11 +180,6 @@ proof fn offers_of_group(
     count_in_group(jobs, ads, numbers, classification, group, offer, jobs.size)
     prove identical(jobs.entry_list()[..jobs.size], jobs.entry_list())
     prove identical(jobs.keys()[..jobs.size], jobs.keys())
-    prove guide.offers_in(classification, jobs, group).count_of(offer) == ads.count(
-      ad => jobs.keys().has(job_of(ad))
-        and classification.contains(group, job_of(ad))
-        and offer_of(ad, numbers) == offer
-    )
     prove guide.offers_in(classification, jobs, group).count_of(offer) == ads.count(
       ad => classification.contains(group, job_of(ad)) and offer_of(ad, numbers) == offer
     )

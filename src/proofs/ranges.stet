@@ -29,8 +29,6 @@ proof fn nothing_below(employers: [List<Offer>], cap: Int, lowest: Int) {
   }
 
   claim employers.sum(offers => own_parts_up_to(offers, cap, lowest - 1)) == 0
-
-  sum_bounds(employers, offers => own_parts_up_to(offers, cap, lowest - 1), 0, 0)
 }
 
 proof fn nothing_above(employers: [List<Offer>], cap: Int, highest: Int) {
@@ -88,12 +86,6 @@ proof fn same_parts(offers: [Offer], employers: [List<Offer>], cap: Int, salary:
   } by {
     same_own_parts(offers, employer_of(own), cap, salary)
   }
-
-  sum_same(
-    employers,
-    own => own_parts_up_to(own, cap, salary),
-    own => parts_from(offers, employer_of(own), cap, salary),
-  )
 }
 
 proof fn same_own_parts(offers: [Offer], employer: Int, cap: Int, salary: Int) {
@@ -113,7 +105,6 @@ proof fn same_percentile(
 
   same_weight(offers, employers, cap)
   same_parts(offers, employers, cap, salary)
-  same_parts(offers, employers, cap, salary - 1)
 }
 
 // The order of the offers makes no difference to a range.
@@ -135,7 +126,6 @@ pub proof fn same_employers(a: [Offer], b: [Offer]) {
   claim is_permutation(employers_in(a), employers_in(b))
   claim employers_in(a).size == employers_in(b).size
 
-  permutation_map(a, b, offer => offer.employer)
   distinct_ignores_order(a.map(offer => offer.employer), b.map(offer => offer.employer))
 }
 
