@@ -21,6 +21,7 @@ The spec is a brief, so these were decided without its owner.
 
 ## Other rules
 - A draft reads both of its years with the hierarchies and ownership of the moment that it's drafted.
+- Half a dollar is rounded up, in a salary and in an average. A percentage that's halfway between two hundredths goes to the even one.
 - A draft in which no group has enough employers is refused with 409 `too_few_employers`.
 - An advertisement may name an occupation or a region that has others below it. It then counts for that group and the wider ones, and is a job of its own in a comparison.
 - A group with no advertisements at all still gets the figure of the first wider group that has enough employers.

@@ -50,7 +50,7 @@ The figure says that it was pooled, and from where:
 - **Pooling.** A group is an occupation in a region, with everything below either. If it has fewer than `min_employers`, each wider region is tried, and then the next wider occupation, starting again from the group's own region. If none has enough, `scope` and `range` are null.
 - **Weight.** No employer counts as more than `cap` advertisements, which is the largest whole number that keeps every employer within `max_share_percent` of the total `weight`. If it has more, they share that weight evenly.
 - **Range.** `lower`, `middle` and `upper` are the lowest salaries with at least 25%, 50% and 75% of the weight at or below them.
-- **Comparison.** A job is an exact occupation and region. The basket is the jobs that have enough employers of their own in both years, and a group with none is widened as above. Each pay below is a weighted average of those jobs' middle salaries, so it isn't the same as the group's `middle`.
+- **Comparison.** A job is an exact occupation and region. The basket is the jobs that have enough employers of their own in both years, and a group with none is widened as above. Each pay below is a weighted average of those jobs' middle salaries, to the nearest dollar, so it isn't the same as the group's `middle`.
 
 | Field | Meaning |
 |-|-|
@@ -90,14 +90,41 @@ A batch is saved whole or not at all, and a code or an id that's sent again repl
 
 ## What's proved
 
-- A sample gets a range exactly when it has the minimum count of distinct employers, and the range states that count. Every range that a guide holds or a figure shows meets the guide's minimum.
-- The lower, middle and upper figures are in order, and are the quartiles under the capped weights.
-- No employer in a sample weighs more than the method's share.
-- A figure's range comes with the codes of the group that it was stored for, which contains the group that was asked about. It's marked as pooled exactly when the two differ. A group that has its own range is never pooled.
-- No route edits or removes a released edition or its guide. The store also checks that on every write.
-- If no job in a basket has a higher middle salary, no rise in pay is reported, and likewise for a fall. If the jobs' weights are the same in both years, nothing is put down to the mix.
-- The lookup behind an edition's routes gives a draft to nobody who isn't signed in.
+**A draft, from the stored advertisements** (`draft` in src/drafting.stet)
+- A group gets a range exactly when the minimum count of distinct ultimate owners advertised in it that year, counting everything below its occupation and region. `employers` is the count of those owners, and `advertisements` the count of those advertisements.
+- Each owner weighs as much as it has advertisements there, up to `cap`. `weight` is their total, and `cap` is within the method's share of it.
+- The lower, middle and upper figures are in order, and are the quartiles of those advertisements' salaries under exactly those weights, with nothing rounded.
+- The basket has each job that enough owners advertised in both years, once, and no other. All of the above holds for both of its ranges, the base year's too.
+- A group's comparison covers just the basket's jobs that are in it, and each of its three pays is their weighted average to the nearest dollar.
+- If none of those jobs has a higher middle salary, no rise in pay is reported, and likewise for a fall. If their weights are the same in both years, nothing is put down to the mix.
+- A salary is the middle of its band times the periods in a year, to the nearest dollar.
+
+**A reply, from its guide**
+- A figure's range, or a comparison's change, comes with the codes of the group that it was stored for, which contains the group that was asked about. It's marked as pooled exactly when the two differ. A group that has its own is never pooled, and gets none only if no group that contains it has one.
+- A comparison's differences are those between its three pays, and its percentages are to the nearest hundredth. `advertisements_in_scope` is the count in its scope's range.
+- Every range that a guide holds states at least the guide's minimum count of employers.
+
+**A released edition**
+- No route edits or removes it or its guide. The store also checks that on every write.
+- Once the caller is known, its own route and those for its figures, comparisons and basket can read nothing in the store but those two rows. Its item in the list of editions is made from just those rows too.
+
+**A draft is hidden**
+- The lookup behind those routes answers someone who isn't signed in just as it would if the draft didn't exist, refusals included. It always opens a released edition.
+- The list of editions gives them only released ones.
+
+**Where the proofs stop**
+- They cover calls that return, so they don't rule out a panic. They take the store's and the big integers' libraries at their word.
+- They end at the records that a route replies with, before those are written as JSON.
+- A guide is never recalculated, so one that an earlier build drafted keeps that build's figures. Builds before 2027-01-09 rounded each employer's weight up to a millionth, which could give too low a figure when the weight fell just short of a quartile.
+- Nothing hides that drafts have been made, as far as timing or a released edition's id, which starts with a counter, can show it.
 
 **Checked on every write:** only an editor or an admin releases an edition, and every code that's referred to is defined.
 
-**Only tested:** which advertisements go into a sample (by year, group and owner), the conversion to a yearly salary, that the cap is the largest that fits, the order of widening, a scope's names and caption, which jobs are in the basket, a comparison's amounts and scope, roles, that the list of editions hides drafts, the refusal of cycles, and surviving crashes and races. Ranges and pooling are compared with plain models, and test/run.stet runs the built server on half a million advertisements.
+**Only tested**
+- That a draft's route uses the years and the method that were asked for and saves that guide, and that the other routes pass on the caller, the edition and the group that were asked for.
+- That the cap is the largest that fits, the order of widening, and the number of each period in a year.
+- A scope's names and caption, a comparison's years, the basket's reply, and paging, including that cursors don't give a draft away.
+- That a released edition's replies stay the same as time passes and after a restart.
+- Roles, the refusal of cycles, and surviving crashes and races.
+
+Ranges, pooling and whole drafts are also compared with plain models, and test/run.stet runs the built server on half a million advertisements.
