@@ -1,5 +1,5 @@
-import server/scenarios { anonymous }
-import ./scenes { define, hire, with_server }
+import server/scenarios { anonymous, start }
+import ./scenes { advertise, define, drafted, five_salaries, hire, with_board, with_server }
 
 with scenarios
 
@@ -35,5 +35,17 @@ test "a new password replaces the one that the admin chose" {
     expect ann.post("/password", change).status() == 200
     expect anonymous().post("/login", `{"name":"ann","password":"ann password"}`).status() == 401
     expect anonymous().post("/login", `{"name":"ann","password":"only ann knows"}`).status() == 200
+  })
+}
+
+test "an admin who has left can be removed, and then can't release an edition" {
+  with_board(ann => {
+    advertise(ann, "nurse", "perth", 2026, five_salaries)
+    (edition, boss) = (drafted(ann), scenes.log_in("boss"))
+    start(["ADMIN_NAME=heir", "ADMIN_PASSWORD=heir password"])
+    heir = scenes.log_in("heir")
+    expect heir.delete("/staff/{heir.get("/staff").text_at("items.0.id")}").status() == 204
+    expect boss.post("{edition}/release", "").status() == 401
+    expect heir.post("{edition}/release", "").status() == 200
   })
 }
