@@ -49,3 +49,28 @@ test "an admin who has left can be removed, and then can't release an edition" {
     expect heir.post("{edition}/release", "").status() == 200
   })
 }
+
+test "whoever runs the server can replace any admin, and can't be thrown out by them" {
+  set_time_limit(120s)
+  oldest_first = ["boss", "bea", "cal"]
+  for caller in 0..oldest_first.size {
+    for target in 0..oldest_first.size {
+      with_server(() => {
+        // Starting again with a name that has been used neither adds nor promotes anyone.
+        for name in ["bea", "bea", "boss", "cal", "bea"] {
+          start(["ADMIN_NAME={name}", "ADMIN_PASSWORD={name} password"])
+        }
+
+        admins = oldest_first.map(name => scenes.log_in(name))
+        staff = admins[caller].get("/staff")
+        expect staff.int_at("items.size") == oldest_first.size
+        expect staff.text_at("items.{target}.name") == oldest_first[target]
+        expect staff.text_at("items.{target}.role") == "admin"
+
+        removal = admins[caller].delete("/staff/{staff.text_at("items.{target}.id")}")
+        outcome = (removal.status(), admins[target].get("/staff").status())
+        expect outcome == if target < caller { (204, 401) } else { (403, 200) }
+      })
+    }
+  }
+}
