@@ -28,4 +28,4 @@ The spec is a brief, so these were decided without its owner.
 - Widening stops at a root. So unrelated occupations are pooled only if analysts give them a parent in common.
 - An editor may release a draft of their own, or one that's older than the latest advertisements.
 - To change someone's role, an admin removes them and adds them again. Their drafts stay.
-- An admin can't add or remove another admin. To add one, start the server with a new `ADMIN_NAME`.
+- An admin is added only by starting the server with an `ADMIN_NAME` that hasn't been used before. They can remove the admins who were added before them, but not themselves or a later one.

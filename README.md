@@ -69,7 +69,7 @@ Staff send `Authorization: Bearer TOKEN`. An editor may do all that an analyst m
 | `POST /login` | Anyone | `{name, password}`. The reply has a `token` |
 | `POST /logout`, `POST /password` | Staff | The second takes `{old_password, new_password}` |
 | `POST /staff` | Admin | `{name, password, role}`, where the role is `analyst` or `editor` |
-| `GET /staff`, `DELETE /staff/:id` | Admin | |
+| `GET /staff`, `DELETE /staff/:id` | Admin | To remove an admin, start the server with a new `ADMIN_NAME`, and log in as that one |
 | `POST /hierarchies/:kind` | Analyst | `{nodes: [{code, name, parent?}]}`. The kind is `occupations`, `regions` or `employers` |
 | `GET /hierarchies/:kind`, `DELETE /hierarchies/:kind/:code` | Analyst | A node that's in use can't be deleted |
 | `POST /advertisements` | Analyst | `{advertisements: [{id, employer, occupation, region, posted_on, pay: {from, to?, per}}]}`. `per` is `hour`, `day`, `week`, `fortnight`, `month` or `year` |

@@ -18,10 +18,22 @@ pub table Role | rank: Int {
 
 pub Role is Json
 
+// Staff can remove only those who rank lower, so each admin ranks above all who came before.
+pub fn new_admin_rank(ranks: [Int]) -> Int {
+  claim result >= admin_rank and every rank in ranks { result > rank }
+
+  max(admin_rank, (ranks.max() else 0) + 1)
+}
+
+pub fn role_at(rank: Int) -> Role {
+  Role.all.first_where(role => role.rank == min(rank, admin_rank))
+    else panic("every account is made with a role")
+}
+
 pub type Analyst = verbs.HasRole<Text, analyst_rank>
 pub type Editor = verbs.HasRole<Text, editor_rank>
 
-// The library's "staff", who manage accounts, are our admins. main.stet sets their rank.
+// The library's "staff", who manage accounts, are our admins. main.stet sets their lowest rank.
 pub type Admin = http.Staff<Text>
 
 // A member of the public, or one of the staff.

@@ -1,5 +1,4 @@
-// Staff accounts. Nobody signs up: the first admin comes from the server's settings, and adds the
-// others.
+// Staff accounts. Nobody signs up: admins come from the server's settings, and add the others.
 import error
 import json { Json }
 import server/account
@@ -21,6 +20,13 @@ pub fn add_routes(edit router: http.Router<Text>) {
     group.write("POST /password", change_password)
     group.write("POST /staff", add)
   })
+}
+
+// Adds the admin whom the settings name, unless that name has been used before.
+pub fn add_admin() {
+  ranks = database.members().list().items.map(member => member.role)
+  role = access.new_admin_rank(ranks)
+  members.add_admin_from_env("ADMIN_NAME", "ADMIN_PASSWORD", database, role)
 }
 
 // server/members limits the rate of logins itself.
@@ -50,7 +56,7 @@ data NewPerson is Json { name: Text, password: Text, role: Role }
 data Person is Json { id: Text, name: Text, role: Role }
 
 fn add(admin: Admin, request: Request, new: NewPerson) -> Response {
-  // An admin can't remove another, so one who was added here could never be taken away.
+  // Admins come only from the settings, where each gets a rank of their own.
   if new.role is :admin {
     fail error.with_field(error.bad_request("must be analyst or editor"), "role")
   }
@@ -65,10 +71,10 @@ fn add(admin: Admin, request: Request, new: NewPerson) -> Response {
 
 fn list(_: Admin, wanted: Wanted) -> Page<Person> {
   page = database.members().list(wanted.from, wanted.limit)
-  items = page.items.map(member => {
-    role = Role.all.first_where(role => role.rank == member.role)
-      else panic("every account is made with a role")
-    Person { id: member.id, name: member.name, role }
+  items = page.items.map(member => Person {
+    id: member.id,
+    name: member.name,
+    role: access.role_at(member.role),
   })
 
   Page { items, next: page.next }
