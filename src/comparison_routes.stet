@@ -93,10 +93,13 @@ const lack = "no job with enough employers in both years"
 
 fn view(edition: Edition, content: Guide, group: Group) -> ComparisonView {
   claim (result.change is none) == (content.comparison(group) is none)
+  claim result.group.names(content.classification, group)
+  claim result.base_year == edition.base_year and result.year == edition.year
 
   // A change is never sent without its scope, and is always that scope's own.
   claim if result.change is some(shown) {
     result.scope is some(scope)
+      and scope.names_its_group(content.classification)
       and content.comparison(group)?.scope == scope.group()
       and content.classification.contains(scope.group(), group)
       and scope.pooled == (scope.group() != group)
@@ -127,12 +130,25 @@ fn show(reader: Reader, request: Request, id: Str, occupation: Str, region: Str)
 
 data BasketJobView is Json { job: NamedGroup, base: Range, current: Range }
 
-fn list_basket(reader: Reader, request: Request, id: Str, wanted: Wanted) -> Page<BasketJobView> {
-  access.read_edition(reader, request, id, (_, content) => {
-    paging.by_position(wanted, content.basket.size, at => {
-      entry = content.basket[at]
-      job = scopes.named(content.classification, entry.job)
-      BasketJobView { job, base: entry.base, current: entry.current }
-    })
+fn basket_page(content: Guide, wanted: Wanted) -> Page<BasketJobView> {
+  // Each item names a job in the basket, and has that job's range for each year.
+  claim if succeeds {
+    every item in result.items {
+      any entry in content.basket {
+        item.job.names(content.classification, entry.job)
+          and item.base == entry.base
+          and item.current == entry.current
+      }
+    }
+  }
+
+  paging.by_position(wanted, content.basket.size, at => {
+    entry = content.basket[at]
+    job = scopes.named(content.classification, entry.job)
+    BasketJobView { job, base: entry.base, current: entry.current }
   })
+}
+
+fn list_basket(reader: Reader, request: Request, id: Str, wanted: Wanted) -> Page<BasketJobView> {
+  access.read_edition(reader, request, id, (_, content) => { basket_page(content, wanted) })
 }

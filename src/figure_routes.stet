@@ -26,10 +26,12 @@ FigureView is Json { writes_null = true }
 
 fn view(content: Guide, group: Group) -> FigureView {
   claim result.range == content.figure(group)?.range
+  claim result.group.names(content.classification, group)
 
   // A range is never sent without its scope, and is always that scope's own.
   claim if result.range is some(range) {
     result.scope is some(scope)
+      and scope.names_its_group(content.classification)
       and content.ranges.get(scope.group()) == range
       and content.classification.contains(scope.group(), group)
       and scope.pooled == (scope.group() != group)

@@ -1,11 +1,24 @@
 // How a reply says which group was asked about, and which group its numbers describe.
 import json { Json }
 import ./groups { Classification, Group }
+import ./hierarchy { Hierarchy }
 
 pub data Named { code: Text, name: Text }
 pub data NamedGroup is Json { occupation: Named, region: Named }
 
+// Whether it has the code, and the name that the tree gives that code.
+spec fn Named.names(self, tree: Hierarchy, code: Text) -> Bool {
+  @code == code and tree.nodes.get(code) is some(node) and @name == node.name
+}
+
+pub spec fn NamedGroup.names(self, classification: Classification, group: Group) -> Bool {
+  @occupation.names(classification.occupations, group.occupation)
+    and @region.names(classification.regions, group.region)
+}
+
 pub fn named(classification: Classification, group: Group) -> NamedGroup {
+  claim result.names(classification, group)
+
   Group { occupation, region } = group
   NamedGroup {
     occupation: Named { code: occupation, name: classification.occupations.node(occupation).name },
@@ -22,9 +35,15 @@ pub spec fn Scope.group(self) -> Group {
   Group { occupation: @occupation.code, region: @region.code }
 }
 
+// Whether its names are those of its group, and its caption begins with them.
+pub spec fn Scope.names_its_group(self, classification: Classification) -> Bool {
+  NamedGroup { occupation: @occupation, region: @region }.names(classification, @group())
+    and @statement.starts_with("Describes " + @occupation.name + " in " + @region.name)
+}
+
 // `lack` is what the group that was asked about has, if it had to be widened.
 pub fn describe(classification: Classification, asked: Group, used: Group, lack: Str) -> Scope {
-  claim result.group() == used
+  claim result.group() == used and result.names_its_group(classification)
   claim result.pooled == (used != asked)
 
   group = named(classification, used)
