@@ -100,7 +100,7 @@ A batch is saved whole or not at all, and a code or an id that's sent again repl
 - A salary is the middle of its band times the periods in a year, to the nearest dollar.
 
 **A reply, from its guide**
-- A figure's range, or a comparison's change, comes with the codes and names of the group that it was stored for, which contains the group that was asked about, and with a caption that begins by naming it. It's marked as pooled exactly when the two differ. A group that has its own is never pooled, and gets none only if no group that contains it has one.
+- A figure's range, or a comparison's change, comes with the codes and names of the group that it was stored for, which contains the group that was asked about, and with a caption that begins by naming it. It's marked as pooled exactly when the two differ. It's the first group in the order of widening that has one, so a group that has its own is never pooled. A group gets none only if no group that contains it has one.
 - A comparison gives its edition's two years. Its differences are those between its three pays, and its percentages are to the nearest hundredth. `advertisements_in_scope` is the count in its scope's range.
 - Each item in the basket's reply names a job in the basket, and has that job's range for each year.
 - Every range that a guide holds states at least the guide's minimum count of employers.
@@ -123,7 +123,7 @@ A batch is saved whole or not at all, and a code or an id that's sent again repl
 
 **Only tested**
 - That a draft's route uses the years and the method that were asked for and saves that guide, and that the other routes pass on the caller, the edition and the group that were asked for.
-- That the cap is the largest that fits, the order of widening, and the number of each period in a year.
+- That the cap is the largest that fits, and the number of each period in a year.
 - The rest of a caption, and paging, including that no item is left out and that cursors don't give a draft away.
 - That a released edition's replies stay the same as time passes and after a restart.
 - Roles, the refusal of cycles, and surviving crashes and races.

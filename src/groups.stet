@@ -18,8 +18,17 @@ pub spec fn Classification.contains(self, wider: Group, group: Group) -> Bool {
     and @regions.is_within(group.region, wider.region)
 }
 
-// The group itself, and then each group that contains it, in the order to try them. The job says
-// more about pay than the place does, so every wider region comes before a wider occupation.
+// Whether `first` is to be tried before `later` when the group is widened. The job says more about
+// pay than the place does, so every wider region comes before a wider occupation.
+pub spec fn Classification.prefers(self, group: Group, first: Group, later: Group) -> Bool {
+  if first.occupation == later.occupation {
+    @regions.reaches_first(group.region, first.region, later.region)
+  } else {
+    @occupations.reaches_first(group.occupation, first.occupation, later.occupation)
+  }
+}
+
+// The group itself, and then each group that contains it, in the order to try them.
 //
 // Released editions are read in this order too. To use another, store the choice in the Method.
 pub fn Classification.widenings(self, group: Group) -> List<Group> {
@@ -27,6 +36,9 @@ pub fn Classification.widenings(self, group: Group) -> List<Group> {
   claim every wider in result { @contains(wider, group) }
   claim every wider: Group { result.has(wider) == @contains(wider, group) }
   claim result.all_distinct(wider => wider)
+  claim every j in 0..result.size {
+    every i in 0..j { @prefers(group, result[i], result[j]) }
+  }
 
   occupations = @occupations.lineage(group.occupation)
   regions = @regions.lineage(group.region)
@@ -37,9 +49,17 @@ pub fn Classification.widenings(self, group: Group) -> List<Group> {
       groups.has(wider) == (occupations[..at].has(wider.occupation) and regions.has(wider.region))
     }
 
+    invariant every j in 0..groups.size {
+      every i in 0..j { @prefers(group, groups[i], groups[j]) }
+    }
+
     row = regions.map(region => Group { occupation, region })
     prove not occupations[..at].has(occupation)
     prove every wider in row { not groups.has(wider) }
+    prove every earlier in groups {
+      every wider in row { @prefers(group, earlier, wider) }
+    }
+
     groups.append(row)
   }
 

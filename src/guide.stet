@@ -199,6 +199,13 @@ pub fn Guide.figure(self, group: Group) -> Figure? {
       and figure.range.employers >= @method.min_employers
   }
 
+  // It's widened no further than it has to be.
+  claim every other, _ in @ranges {
+    if result is some(figure) and other != figure.scope and @classification.contains(other, group) {
+      @classification.prefers(group, figure.scope, other)
+    }
+  }
+
   // A group that has its own range is never pooled.
   claim if @ranges.has(group) { result?.scope == group }
   claim (result is none) == @classification.widenings(group).all(scope => not @ranges.has(scope))
@@ -221,6 +228,12 @@ pub fn Guide.comparison(self, group: Group) -> Comparison? {
   claim if result is some(comparison) {
     @changes.get(comparison.scope) == comparison.change
       and @classification.contains(comparison.scope, group)
+  }
+
+  claim every other, _ in @changes {
+    if result is some(found) and other != found.scope and @classification.contains(other, group) {
+      @classification.prefers(group, found.scope, other)
+    }
   }
 
   claim if @changes.has(group) { result?.scope == group }

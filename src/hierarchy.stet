@@ -44,6 +44,15 @@ pub spec fn Hierarchy.is_within(self, code: Text, wider: Text) -> Bool {
   any steps in 0..max_levels { @above(code, steps) == wider }
 }
 
+// Whether going up from the code reaches `first`, and hasn't yet reached `later`.
+pub spec fn Hierarchy.reaches_first(self, code: Text, first: Text, later: Text) -> Bool {
+  opaque
+
+  any steps in 0..max_levels {
+    @above(code, steps) == first and every fewer in 0..=steps { @above(code, fewer) != later }
+  }
+}
+
 // For an employer, this is its ultimate owner.
 pub spec fn Hierarchy.root_of(self, code: Text) -> Text { @above(code, max_levels) }
 
@@ -55,6 +64,9 @@ pub fn Hierarchy.lineage(self, code: Str) -> List<Text> {
   claim result[result.size - 1] == @root_of(code)
   claim every wider: Text { result.has(wider) == @is_within(code, wider) }
   claim result.all_distinct(wider => wider)
+  claim every j in 0..result.size {
+    every i in 0..j { @reaches_first(code, result[i], result[j]) }
+  }
 
   var codes: List<Text> = [code]
   while @node(codes[codes.size - 1]).parent is some(parent) {
