@@ -48,7 +48,7 @@ The figure says that it was pooled, and from where:
 - **Salary.** An advertisement counts as the middle of its pay band, in whole dollars for a full-time year of 52 weeks, 260 days or 1,976 hours. Superannuation isn't adjusted for, so load base pay.
 - **Independence.** An employer's `parent` is its owner. Employers with the same ultimate owner count as one.
 - **Pooling.** A group is an occupation in a region, with everything below either. If it has fewer than `min_employers`, each wider region is tried, and then the next wider occupation, starting again from the group's own region. If none has enough, `scope` and `range` are null.
-- **Weight.** No employer counts as more than `cap` advertisements, which is the largest whole number that keeps every employer within `max_share_percent` of the total `weight`. If it has more, they share that weight evenly.
+- **Weight.** No employer counts as more than `cap` advertisements, which is the largest whole number that keeps every employer within `max_share_percent` of the total `weight`. If it has more, they share that weight evenly. When nobody has to be held back, `cap` is the most that any employer has.
 - **Range.** `lower`, `middle` and `upper` are the lowest salaries with at least 25%, 50% and 75% of the weight at or below them.
 - **Comparison.** A job is an exact occupation and region. The basket is the jobs that have enough employers of their own in both years, and a group with none is widened as above. Each pay below is a weighted average of those jobs' middle salaries, to the nearest dollar, so it isn't the same as the group's `middle`.
 
@@ -92,7 +92,7 @@ A batch is saved whole or not at all, and a code or an id that's sent again repl
 
 **A draft, from the stored advertisements** (`draft` in src/drafting.stet)
 - A group gets a range exactly when the minimum count of distinct ultimate owners advertised in it that year, counting everything below its occupation and region. `employers` is the count of those owners, and `advertisements` the count of those advertisements.
-- Each owner weighs as much as it has advertisements there, up to `cap`. `weight` is their total, and `cap` is within the method's share of it.
+- Each owner weighs as much as it has advertisements there, up to `cap`. `weight` is their total, and `cap` is within the method's share of it. If any owner is held back, a cap of one more would be over the share.
 - The lower, middle and upper figures are in order, and are the quartiles of those advertisements' salaries under exactly those weights, with nothing rounded.
 - The basket has each job that enough owners advertised in both years, once, and no other. All of the above holds for both of its ranges, the base year's too.
 - A group's comparison covers just the basket's jobs that are in it, and each of its three pays is their weighted average to the nearest dollar.
@@ -123,7 +123,7 @@ A batch is saved whole or not at all, and a code or an id that's sent again repl
 
 **Only tested**
 - That a draft's route uses the years and the method that were asked for and saves that guide, and that the other routes pass on the caller, the edition and the group that were asked for.
-- That the cap is the largest that fits, and the number of each period in a year.
+- The number of each period in a year.
 - The rest of a caption, and paging, including that no item is left out and that cursors don't give a draft away.
 - That a released edition's replies stay the same as time passes and after a restart.
 - Roles, the refusal of cycles, and surviving crashes and races.

@@ -41,6 +41,9 @@ pub spec fn Range.describes(self, offers: [Offer], method: Method) -> Bool {
     // No employer weighs more than the cap, and that's within the share.
     and @weight == weight_of(offers, @cap)
     and 100 <= @cap * 100 <= method.max_share_percent * @weight
+    // Nobody is held back unless a cap of one more would be over the share.
+    and (employers_in(offers).all(employer => count_from(offers, employer) <= @cap)
+      or (@cap + 1) * 100 > method.max_share_percent * weight_of(offers, @cap + 1))
     // The figures are the quartiles under those weights.
     and is_quartile(offers, @cap, 25, @lower)
     and is_quartile(offers, @cap, 50, @middle)
@@ -104,6 +107,8 @@ pub fn range_of(offers: [Offer], method: Method) -> Range? {
 
   // What was found from the employers' lists holds of the offers as a whole.
   proof same_weight(offers, employers, cap)
+  proof same_weight(offers, employers, cap + 1)
+  proof same_counts(offers, employers, cap)
   proof same_percentile(offers, employers, cap, 25, lower)
   proof same_percentile(offers, employers, cap, 50, middle)
   proof same_percentile(offers, employers, cap, 75, upper)
@@ -141,11 +146,16 @@ fn largest_cap(employers: [List<Offer>], share: Percent) -> Int {
   proved require employers.size * share >= 100
   proved require every offers in employers { offers.size >= 1 }
   claim result >= 1 and result * 100 <= share * exact_weight(employers, result)
+  claim employers.all(offers => offers.size <= result)
+    or (result + 1) * 100 > share * exact_weight(employers, result + 1)
 
   var low = 1, high = employers.map(offers => offers.size).max() else panic("there are employers")
   while low < high {
     // `low` is always a cap that keeps within the share.
     invariant low >= 1 and low * 100 <= share * exact_weight(employers, low)
+    invariant low <= high
+    invariant employers.all(offers => offers.size <= high)
+      or (high + 1) * 100 > share * exact_weight(employers, high + 1)
 
     cap = high - (high - low) / 2
     if cap * 100 <= share * total_weight(employers, cap) { low = cap } else { high = cap - 1 }

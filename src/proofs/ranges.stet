@@ -71,6 +71,13 @@ proof fn same_weight(offers: [Offer], employers: [List<Offer>], cap: Int) {
   )
 }
 
+proof fn same_counts(offers: [Offer], employers: [List<Offer>], cap: Int) {
+  require is_split(offers, employers)
+  claim if employers.all(own => own.size <= cap) {
+    employers_in(offers).all(employer => count_from(offers, employer) <= cap)
+  }
+}
+
 proof fn same_parts(offers: [Offer], employers: [List<Offer>], cap: Int, salary: Int) {
   require is_split(offers, employers)
   claim parts_up_to(employers, cap, salary) == parts_paying(offers, cap, salary)
@@ -113,6 +120,7 @@ pub proof fn order_is_ignored(a: [Offer], b: [Offer], range: Range, method: Meth
   claim range.describes(a, method) == range.describes(b, method)
 
   same_employers(a, b)
+  same_totals(a, b, range.cap + 1, range.lower)
   same_totals(a, b, range.cap, range.lower)
   same_totals(a, b, range.cap, range.lower - 1)
   same_totals(a, b, range.cap, range.middle)
