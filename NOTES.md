@@ -9,6 +9,12 @@ The spec is a brief, so these were decided without its owner.
 - **Is a year a calendar year or a financial year?** A calendar year, by the day that an advertisement was posted.
 - **Which jobs are in the fixed mix?** Those with enough employers of their own in both years, in the base year's proportions. Thin jobs are left out, because a pooled figure moves when the mix inside its pool does. A comparison says how many advertisements it covers.
 - **Can a released edition be withdrawn?** No. A correction is another edition for the same year.
+- **How weak a method may a draft ask for?** Down to two employers and a share of 100%, which limits nobody's weight. Only the editor stands in the way. The alternative is a floor that no draft can go below.
+- **May a draft be released after the calculation has been corrected?** Yes, with the figures that it was drafted with, so discard any from before a correction. The alternative is to record each draft's version, and refuse to release an older one.
+- **Should unlikely pay be refused?** Only outside $1 to $10,000,000 for its period, so $90,000 an hour counts. The alternative is a plausible band for the yearly salary.
+- **How much of a group must a comparison cover?** One job is enough, and the caption still names the whole group. The alternative is a minimum share of its advertisements.
+- **Must names be distinct and printable?** No, only codes. So two groups can have the same caption. The alternative is to refuse duplicates and control characters.
+- **Does sending a node again without a `parent` detach it?** Yes, so renaming a subsidiary that way makes it an independent employer. The alternative is to require `parent`, even when it's null.
 
 ## Rules that must always hold
 1. Every published range rests on at least the edition's minimum count of independent employers.

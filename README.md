@@ -117,7 +117,7 @@ A batch is saved whole or not at all, and a code or an id that's sent again repl
 - They cover calls that return, so they don't rule out a panic. They take the store's and the big integers' libraries at their word.
 - They end at the records that a route replies with, before those are written as JSON.
 - A guide is never recalculated, so one that an earlier build drafted keeps that build's figures. Builds before 2027-01-09 rounded each employer's weight up to a millionth, which could give too low a figure when the weight fell just short of a quartile.
-- Nothing hides that drafts have been made, as far as timing or a released edition's id, which starts with a counter, can show it.
+- Nothing hides that drafts have been made, as far as timing can show it, or a released edition's id. That starts with the time of its draft, and counts up if ids are made in the same millisecond or the clock goes back.
 
 **Checked on every write:** only an editor or an admin releases an edition, and every code that's referred to is defined.
 
@@ -126,6 +126,6 @@ A batch is saved whole or not at all, and a code or an id that's sent again repl
 - The number of each period in a year.
 - The rest of a caption, and paging, including that no item is left out and that cursors don't give a draft away.
 - That a released edition's replies stay the same as time passes and after a restart.
-- Roles, the refusal of cycles, and surviving crashes and races.
+- Roles, who may remove an admin, the refusal of cycles, and surviving crashes and races.
 
 Ranges, pooling and whole drafts are also compared with plain models, and test/run.stet runs the built server on half a million advertisements.
