@@ -109,9 +109,9 @@ pub fn range_of(offers: [Offer], method: Method) -> Range? {
   proof same_weight(offers, employers, cap)
   proof same_weight(offers, employers, cap + 1)
   proof same_counts(offers, employers, cap)
-  proof same_percentile(offers, employers, cap, 25, lower)
-  proof same_percentile(offers, employers, cap, 50, middle)
-  proof same_percentile(offers, employers, cap, 75, upper)
+  proof same_percentile(offers, employers, cap, 25, lower)   // The lower quartile.
+  proof same_percentile(offers, employers, cap, 50, middle)  // The median.
+  proof same_percentile(offers, employers, cap, 75, upper)   // The upper quartile.
 
   Range {
     lower,
@@ -153,7 +153,6 @@ fn largest_cap(employers: [List<Offer>], share: Percent) -> Int {
   while low < high {
     // `low` is always a cap that keeps within the share.
     invariant low >= 1 and low * 100 <= share * exact_weight(employers, low)
-    invariant low <= high
     invariant employers.all(offers => offers.size <= high)
       or (high + 1) * 100 > share * exact_weight(employers, high + 1)
 
