@@ -1,19 +1,10 @@
 # Notes
 
 ## Open questions about the spec
-The spec is a brief, so these were decided without its owner.
-- **What makes employers independent?** Here, having no owner in common. Analysts record who owns whom, and a parent company and all of its subsidiaries count as one employer.
-- **What is the minimum count, and how much may one employer weigh?** Five employers and 20%, unless a draft asks otherwise. An edition states both, and the editor who releases it approves them.
-- **Which way is a thin group widened?** By region first, since the job says more about pay than the place does. The occupation is widened only if even the widest region is too thin.
-- **What is a typical range?** The lower quartile, the median and the upper quartile.
-- **Is a year a calendar year or a financial year?** A calendar year, by the day that an advertisement was posted.
-- **Which jobs are in the fixed mix?** Those with enough employers of their own in both years, in the base year's proportions. Thin jobs are left out, because a pooled figure moves when the mix inside its pool does. A comparison says how many advertisements it covers.
-- **Can a released edition be withdrawn?** No. A correction is another edition for the same year.
+The owner has answered these in TICKET.md, and the program doesn't follow those answers yet.
 - **How weak a method may a draft ask for?** Down to two employers and a share of 100%, which limits nobody's weight. Only the editor stands in the way. The alternative is a floor that no draft can go below.
-- **May a draft be released after the calculation has been corrected?** Yes, with the figures that it was drafted with, so discard any from before a correction. The alternative is to record each draft's version, and refuse to release an older one.
 - **Should unlikely pay be refused?** Only outside $1 to $10,000,000 for its period, so $90,000 an hour counts. The alternative is a plausible band for the yearly salary.
-- **How much of a group must a comparison cover?** One job is enough, and the caption still names the whole group. The alternative is a minimum share of its advertisements.
-- **Must names be distinct and printable?** No, only codes. So two groups can have the same caption. The alternative is to refuse duplicates and control characters.
+- **Must names be printable?** Not yet.
 - **Does sending a node again without a `parent` detach it?** Yes, so renaming a subsidiary that way makes it an independent employer. The alternative is to require `parent`, even when it's null.
 
 ## Rules that must always hold
@@ -26,6 +17,16 @@ The spec is a brief, so these were decided without its owner.
 7. The public sees a guide only once an editor has released it.
 
 ## Other rules
+- Employers are independent if they have no owner in common. Analysts record who owns whom, and a parent company and all of its subsidiaries count as one employer.
+- A range needs five employers, and none may have over 20% of its weight, unless a draft asks otherwise. An edition states both, and the editor who releases it approves them.
+- A thin group is widened by region first, since the job says more about pay than the place does. The occupation is widened only if even the widest region is too thin.
+- A typical range is the lower quartile, the median and the upper quartile.
+- A year is a calendar year, by the day that an advertisement was posted.
+- The fixed mix has the jobs with enough employers of their own in both years, in the base year's proportions. Thin jobs are left out, because a pooled figure moves when the mix inside its pool does.
+- One job is enough for a comparison, and its caption still names the whole group. It says how many advertisements it covers.
+- A released edition can't be withdrawn. A correction is another edition for the same year.
+- An older draft may be released, with the figures that it was drafted with, even if the calculation has been corrected since.
+- Names may repeat, so two groups can have the same caption. Only codes are distinct.
 - A draft reads both of its years with the hierarchies and ownership of the moment that it's drafted.
 - Half a dollar is rounded up, in a salary and in an average. A percentage that's halfway between two hundredths goes to the even one.
 - A draft in which no group has enough employers is refused with 409 `too_few_employers`.
