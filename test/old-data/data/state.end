@@ -1,0 +1,2 @@
+
+3040832547 7220 14 2 4382
