@@ -1,5 +1,5 @@
-import server/scenarios { anonymous }
-import ./scenes { define, log_in, with_server }
+import server/scenarios { Reply, TestClient, anonymous }
+import ./scenes { advertise, define, drafted, log_in, new_edition, with_server }
 
 with scenarios
 
@@ -67,5 +67,53 @@ test "a node is deleted only once it has no children" {
     expect boss.delete("/hierarchies/regions/wa").status() == 204
     expect boss.delete("/hierarchies/regions/wa").status() == 404
     expect boss.delete("/hierarchies/regions/au").status() == 204
+  })
+}
+
+// Five employers advertise for Perth nurses, and `group` owns two of them.
+fn with_subsidiaries(scene: fn(TestClient)) {
+  with_server(() => {
+    boss = log_in("boss")
+    _ = define(boss, "occupations", ["nurse"])
+    _ = define(boss, "regions", ["wa", "perth < wa", "outback < wa"])
+    _ = define(boss, "employers", ["a", "b", "c", "group", "d < group", "e < group"])
+    advertise(boss, "nurse", "perth", 2026, [80_000, 85_000, 90_000, 95_000, 100_000])
+    scene(boss)
+  })
+}
+
+fn send(client: TestClient, kind: Str, nodes: Str) -> Reply {
+  client.post("/hierarchies/{kind}", "\{\"nodes\":{nodes}}")
+}
+
+test "renaming a subsidiary doesn't make it independent" {
+  with_subsidiaries(boss => {
+    renamed = send(boss, "employers", `[{"code":"e","name":"E Health"}]`)
+    expect renamed.status() == 200 and renamed.body == `{"added":0,"replaced":1}`
+    refused = boss.post("/editions", new_edition)
+    expect refused.status() == 409 and refused.text_at("error") == "too_few_employers"
+
+    employers = boss.get("/hierarchies/employers")
+    expect employers.json_at("items.4") == `{"code":"e","name":"E Health","parent":"group"}`
+    expect employers.json_at("items.0") == `{"code":"a","name":"A","parent":null}`
+  })
+}
+
+test "a null parent detaches a node, and a renamed region is still pooled" {
+  with_subsidiaries(boss => {
+    expect send(boss, "employers", `[{"code":"e","name":"E","parent":null}]`).status() == 200
+    expect send(boss, "regions", `[{"code":"outback","name":"Outback WA"}]`).status() == 200
+    figure = boss.get("{drafted(boss)}/figures/nurse/outback")
+    expect figure.text_at("scope.region.code") == "wa" and figure.json_at("scope.pooled") == "true"
+    expect ["lower", "middle", "upper", "employers"].map(field => figure.int_at("range.{field}"))
+      == [85_000, 90_000, 95_000, 5]
+  })
+}
+
+test "a parent that's kept can close a cycle" {
+  with_subsidiaries(boss => {
+    nodes = `[{"code":"wa","name":"WA","parent":"perth"},{"code":"perth","name":"Perth"}]`
+    refused = send(boss, "regions", nodes)
+    expect refused.status() == 409 and refused.text_at("error") == "bad_hierarchy"
   })
 }
