@@ -16,7 +16,8 @@ pub fn add_routes(edit router: http.Router<Text>) {
   })
 }
 
-data Definition is Json { code: Code, name: Name, parent: Code? = none }
+// `parent` is none if it was left out, and `some(none)` if it was null.
+data Definition is Json { code: Code, name: Name, parent: Code?? = none }
 type Definitions = List<Definition> where it.size <= 2_000, "can have at most 2,000 items"
 data Batch is Json { nodes: Definitions }
 data Defined is Json { added: Int, replaced: Int }
@@ -24,7 +25,7 @@ data Defined is Json { added: Int, replaced: Int }
 fn list(_: Analyst, request: Request, kind: Kind, wanted: Wanted) -> Page<Definition> {
   database.read(request, state => {
     page = state.nodes.all().under(kind.name).page(wanted.from, wanted.limit, ((_, code), node) => {
-      Definition { code, name: node.name, parent: node.parent }
+      Definition { code, name: node.name, parent: node.parent.map(parent => some(parent)) }
     })
 
     Page { items: page.items, next: page.next }
@@ -57,9 +58,25 @@ fn save_batch(analyst: Analyst, request: Request, kind: Kind, batch: Batch) -> R
 // The tree is checked once all of the batch is in it, so a child may come before its parent, and
 // two nodes may swap places. A failure makes the store discard the edits.
 fn save_nodes(edit state: State, kind: Kind, definitions: [Definition]) -> Defined {
+  // A node's parent changes only if the batch gives it another, or null. A new node had none.
+  claim if succeeds {
+    every key: NodeKey {
+      state.nodes.row(key)?.parent == (old state).nodes.row(key)?.parent
+        or definitions.any(sent => (kind.name, sent.code) == key and sent.parent is not none)
+    }
+  }
+
+  // A parent or a null that's given is what's saved.
+  claim if succeeds {
+    every sent in definitions {
+      state.nodes.row((kind.name, sent.code)) is some(node)
+        and (sent.parent is none or sent.parent == some(node.parent))
+    }
+  }
+
   var codes = Set<Text>(), moved = List<Text>(), added = 0
   for at, definition in definitions {
-    Definition { code, name, parent } = definition
+    Definition { code, name, .. } = definition
     if codes.has(code) {
       fail error.with_field(error.bad_request("is in the batch twice"), "nodes[{at}].code")
     }
@@ -67,12 +84,13 @@ fn save_nodes(edit state: State, kind: Kind, definitions: [Definition]) -> Defin
     codes.add(code)
     previous = state.nodes.get((kind.name, code))
     if previous is none { added += 1 }
+    parent = definition.parent else none
     if previous?.parent != parent { moved.push(code) }
     state.nodes.put((kind.name, code), Node { name, parent })
   }
 
   for at, definition in definitions {
-    if definition.parent is some(parent) and not state.nodes.has((kind.name, parent)) {
+    if definition.parent is some(some(parent)) and not state.nodes.has((kind.name, parent)) {
       fail error.with_field(error.bad_request("isn't defined"), "nodes[{at}].parent")
     }
   }

@@ -117,3 +117,81 @@ test "a parent that's kept can close a cycle" {
     expect refused.status() == 409 and refused.text_at("error") == "bad_hierarchy"
   })
 }
+
+// The model's nodes are `w` to `z`. They may also hang from `deep`, which is on the eighth level.
+type Spot = w | x | y | z
+type Placing = left_out | null | under(Spot) | under_deep
+
+fn Placing.parent(self, kept: Text?) -> Text? {
+  match self {
+    :left_out => kept
+    :null => none
+    :under(spot) => spot.name
+    :under_deep => "deep"
+  }
+}
+
+fn batch_json(batch: Map<Spot, Placing>) -> Text {
+  nodes = batch.map((spot, placing) => {
+    node = json.object().put("code", spot.name).put("name", "Renamed")
+    if placing is :left_out {
+      node.finish()
+    } else {
+      node.put("parent", placing.parent(none)).finish()
+    }
+  })
+
+  "[{nodes.join(",")}]"
+}
+
+// The status that a batch should get if it results in this tree.
+fn model_status(parents: Map<Text, Text?>) -> Int {
+  if parents.any((_, parent) => parent is some(code) and not parents.has(code)) { return 400 }
+  for code, _ in parents {
+    var above: Text? = code
+    for _ in 0..10 { above = parents[above else break] }
+    if above is not none { return 409 }
+  }
+
+  200
+}
+
+data Listed is Json { code: Text, parent: Text? }
+data Listing is Json { items: List<Listed> }
+
+fn listed_parents(client: TestClient, kind: Str) -> Map<Text, Text?> {
+  listing = json.decode<Listing>(client.get("/hierarchies/{kind}").body)
+  Map.of(listing.items, node => (node.code, node.parent))
+}
+
+test "parents change only as they're sent, and sending a list back restores it" (
+  kind: Kind,
+  batches: [Map<Spot, Placing>; 8],
+) {
+  with_server(() => {
+    boss = log_in("boss")
+    chain =
+      List.filled_by(6, at => "{at + 2} < {at + 1}") + ["1", "deep < 7", "w", "x < w", "y < x"]
+    expect define(boss, kind.name, chain).status() == 200
+    first_list = boss.get("/hierarchies/{kind.name}").json_at("items")
+
+    var parents = listed_parents(boss, kind.name)
+    for batch in batches {
+      var result = copy parents
+      for spot, placing in batch {
+        result[spot.name] = placing.parent(parents.get(spot.name) else none)
+      }
+
+      status = model_status(result)
+      expect send(boss, kind.name, batch_json(batch)).status() == status
+      if status == 200 { parents = result }
+      expect listed_parents(boss, kind.name) == parents
+    }
+
+    // `z` isn't in the first list, so it's taken out of the way.
+    expect define(boss, kind.name, ["z"]).status() == 200
+    expect send(boss, kind.name, first_list).status() == 200
+    expect boss.delete("/hierarchies/{kind.name}/z").status() == 204
+    expect boss.get("/hierarchies/{kind.name}").json_at("items") == first_list
+  })
+}
