@@ -84,7 +84,9 @@ Staff send `Authorization: Bearer TOKEN`. An editor may do all that an analyst m
 | `GET /editions/:id/basket` | Anyone | The jobs behind the comparisons, with both years' ranges |
 | `GET /healthz` | Anyone | |
 
-A batch is saved whole or not at all, and a code or an id that's sent again replaces what it had. A list replies with `{items, next}`, and takes `?limit=` and `?from=NEXT`. An error is `{error, message, field?}`. A write that repeats an `Idempotency-Key` header isn't done twice.
+A batch is saved whole or not at all, and a code or an id that's sent again replaces what it had, apart from a `parent` that's left out. The node then keeps the parent that it has, or is a root if it's new, and only `"parent": null` detaches it. Cycles and depth are judged on the tree that results. A hierarchy's list gives `"parent": null` for a root, so sending its items back as `nodes` restores what it showed.
+
+A list replies with `{items, next}`, and takes `?limit=` and `?from=NEXT`. An error is `{error, message, field?}`. A write that repeats an `Idempotency-Key` header isn't done twice.
 
 **Limits.** A batch has at most 2,000 items, a page 1,000 and a hierarchy 10 levels. A code is up to 64 lower-case letters, digits or hyphens. Pay is from $1 to $10,000,000. `min_employers` is from 2 to 10,000, and times `max_share_percent` has to reach 100. A draft of over 64 MiB gets 413, which takes about 400,000 ranges if the codes are long. With 250,000 advertisements a year, 1,365 occupations and 111 regions, a draft has 26,000 ranges and takes about a second.
 
@@ -109,6 +111,9 @@ A batch is saved whole or not at all, and a code or an id that's sent again repl
 - No route edits or removes it or its guide. The store also checks that on every write.
 - Once the caller is known, its own route and those for its figures, comparisons and basket can read nothing in the store but those two rows. Its item in the list of editions is made from just those rows too.
 
+**A batch of nodes** (`save_nodes` in src/hierarchy_routes.stet)
+- It changes a node's parent only if it gives that node a parent or null, and then saves just what it gave. A new node that's given neither is a root.
+
 **A draft is hidden**
 - The lookup behind those routes answers someone who isn't signed in just as it would if the draft didn't exist, refusals included. It always opens a released edition.
 - The list of editions gives them only released ones.
@@ -123,9 +128,10 @@ A batch is saved whole or not at all, and a code or an id that's sent again repl
 
 **Only tested**
 - That a draft's route uses the years and the method that were asked for and saves that guide, and that the other routes pass on the caller, the edition and the group that were asked for.
+- That a null `parent` is told from a missing one as JSON is read, and that sending a list back restores it.
 - The number of each period in a year.
 - The rest of a caption, and paging, including that no item is left out and that cursors don't give a draft away.
 - That a released edition's replies stay the same as time passes and after a restart.
 - Roles, who may remove an admin, the refusal of cycles, and surviving crashes and races.
 
-Ranges, pooling and whole drafts are also compared with plain models, and test/run.stet runs the built server on half a million advertisements.
+Ranges, pooling, whole drafts and batches of nodes are also compared with plain models, and test/run.stet runs the built server on half a million advertisements.

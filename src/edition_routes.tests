@@ -94,7 +94,7 @@ test "an editor releases what was drafted, and nothing changes it afterward" {
       expect ann.delete("/advertisements/nurse-perth-{year}-0").status() == 204
     }
 
-    renamed = `{"nodes":[{"code":"nurse","name":"Midwives"}]}`
+    renamed = `{"nodes":[{"code":"nurse","name":"Midwives","parent":null}]}`
     expect ann.post("/hierarchies/occupations", renamed).status() == 200
     expect define(ann, "regions", ["perth < sydney", "darwin < au"]).status() == 200
     expect define(ann, "employers", ["a < b"]).status() == 200

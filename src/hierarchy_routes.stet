@@ -22,10 +22,14 @@ type Definitions = List<Definition> where it.size <= 2_000, "can have at most 2,
 data Batch is Json { nodes: Definitions }
 data Defined is Json { added: Int, replaced: Int }
 
-fn list(_: Analyst, request: Request, kind: Kind, wanted: Wanted) -> Page<Definition> {
+// A root's parent is written as null, so that sending a list back restores what it showed.
+data NodeView { code: Code, name: Name, parent: Code? }
+NodeView is Json { writes_null = true }
+
+fn list(_: Analyst, request: Request, kind: Kind, wanted: Wanted) -> Page<NodeView> {
   database.read(request, state => {
     page = state.nodes.all().under(kind.name).page(wanted.from, wanted.limit, ((_, code), node) => {
-      Definition { code, name: node.name, parent: node.parent.map(parent => some(parent)) }
+      NodeView { code, name: node.name, parent: node.parent }
     })
 
     Page { items: page.items, next: page.next }
@@ -84,7 +88,7 @@ fn save_nodes(edit state: State, kind: Kind, definitions: [Definition]) -> Defin
     codes.add(code)
     previous = state.nodes.get((kind.name, code))
     if previous is none { added += 1 }
-    parent = definition.parent else none
+    parent = definition.parent else previous?.parent
     if previous?.parent != parent { moved.push(code) }
     state.nodes.put((kind.name, code), Node { name, parent })
   }

@@ -53,7 +53,7 @@ test "a hierarchy is listed in pages, by code" {
     _ = define(boss, "occupations", ["nurse"])
     first = boss.get("/hierarchies/regions?limit=2")
     expect first.json_at("items")
-      == `[{"code":"au","name":"AU"},{"code":"nt","name":"NT","parent":"au"}]`
+      == `[{"code":"au","name":"AU","parent":null},{"code":"nt","name":"NT","parent":"au"}]`
     expect boss.get("/hierarchies/regions?from={first.text_at("next")}").body
       == `{"items":[{"code":"wa","name":"WA","parent":"au"}],"next":null}`
   })

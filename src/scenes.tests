@@ -12,7 +12,8 @@ pub fn log_in(name: Str) -> TestClient {
     .with_login(anonymous().post("/login", "name={name}&password={name}+password", :form))
 }
 
-// Each node is a code, or a code and its parent, as in "wa < au". Its name is its code in capitals.
+// Each node is a root's code, or a code and its parent, as in "wa < au". Its name is its code in
+// capitals.
 pub fn define(client: TestClient, kind: Str, nodes: [Str]) -> Reply {
   items = nodes.map(node => {
     (code, parent) = node.cut_text(" < ")
