@@ -1,5 +1,5 @@
 import tasks
-import server/scenarios { anonymous }
+import server/scenarios { Reply, TestClient, anonymous }
 import ./scenes { Ad, batch_of, load, with_board }
 
 with scenarios
@@ -64,5 +64,49 @@ test "when a load races with deleting its region, only one succeeds" {
     }))
 
     expect statuses == [200, 409] or statuses == [400, 204]
+  })
+}
+
+// Loads a good advertisement with the id `good`, and then one with this pay.
+fn load_pay(client: TestClient, id: Str, pay: Str) -> Reply {
+  ads = [Ad { id: "good" }, Ad { id, posted_on: "2020-06-01", salary: 1 }]
+  client.post("/advertisements", batch_of(ads).replace(`{"from":1,"per":"year"}`, pay))
+}
+
+test "a yearly salary that's keyed as hourly is refused, with the rest of its batch" {
+  with_board(ann => {
+    expect load(ann, [Ad { id: "d", salary: 95_000 }]).status() == 200
+    refused = load_pay(ann, "d", `{"from":95000,"per":"hour"}`)
+    expect refused.status() == 400 and refused.text_at("field") == "advertisements[1].pay.from"
+    expect ann.get("/advertisements/good").status() == 404
+    expect ann.get("/advertisements/d").int_at("salary") == 95_000
+  })
+}
+
+test "each end of the pay is from $10,000 to $2,000,000 a year, unrounded" {
+  with_board(ann => {
+    accepted = [
+      `{"from":10000,"per":"year"}`,
+      `{"from":2000000,"per":"year"}`,
+      `{"from":10000,"to":2000000,"per":"year"}`,
+      `{"from":5.07,"per":"hour"}`,
+      `{"from":1012.14,"per":"hour"}`,
+    ]
+
+    for pay in accepted { expect load_pay(ann, "1", pay).status() == 200 }
+
+    refused = [
+      (`{"from":9999.99,"per":"year"}`, "from"),
+      (`{"from":2000000.01,"per":"year"}`, "from"),
+      (`{"from":5.06,"per":"hour"}`, "from"),
+      (`{"from":1012.15,"per":"hour"}`, "from"),
+      (`{"from":90,"to":110000,"per":"year"}`, "from"),
+      (`{"from":900000,"to":2100000,"per":"year"}`, "to"),
+    ]
+
+    for (pay, end) in refused {
+      reply = load_pay(ann, "1", pay)
+      expect reply.status() == 400 and reply.text_at("field") == "advertisements[1].pay.{end}"
+    }
   })
 }
