@@ -102,6 +102,12 @@ pub State is saved_state.Stored {
 
     tx.guard_rule("an advertisement's codes are defined", codes_exist and used_nodes_stay)
 
+    // Limits are on the values that a change brings in, since older rows may be outside them.
+    plausible =
+      advertisements.all_new_values(before.advertisements, it => it.pay, pay => pay.is_plausible())
+    kept_plausible = tx.keeps_rule("new pay is plausible", plausible)
+    proved require kept_plausible
+
     paired = editions.all_changes(before.editions, (id, _, _) => editions.has(id) == guides.has(id))
       and guides.all_changes(before.guides, (id, _, _) => editions.has(id) == guides.has(id))
     kept_paired = tx.keeps_rule("each edition has a guide", paired)

@@ -17,7 +17,7 @@ fn advertisement_in(region: Code) -> Advertisement {
     occupation: "x",
     region,
     posted_on,
-    pay: Pay { from: 1, per: :year },
+    pay: Pay { from: 80_000, per: :year },
   }
 }
 
@@ -61,6 +61,12 @@ test "an advertisement's codes are defined" {
   expect refusal(:admin, state => state.nodes.remove((each(Kind.all).name, "x"))) == rule
   expect refusal(:admin, state => state.advertisements.put("1", advertisement_in("y"))) == rule
   expect refusal(:analyst, state => state.advertisements.put("1", advertisement_in("top"))) is none
+}
+
+test "new pay is plausible" {
+  pay = each(Pay { from: 45, to: 80_000, per: :year }, Pay { from: 45, to: 80_000, per: :hour })
+  (id, slip) = (each("1", "new"), Advertisement { ..advertisement_in("x"), pay })
+  expect refusal(:admin, state => state.advertisements.put(id, slip)) == "new pay is plausible"
 }
 
 test "each edition has a guide" {
