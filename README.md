@@ -88,7 +88,9 @@ A batch is saved whole or not at all, and a code or an id that's sent again repl
 
 A list replies with `{items, next}`, and takes `?limit=` and `?from=NEXT`. An error is `{error, message, field?}`. A write that repeats an `Idempotency-Key` header isn't done twice.
 
-**Limits.** A batch has at most 2,000 items, a page 1,000 and a hierarchy 10 levels. A code is up to 64 lower-case letters, digits or hyphens. Pay is from $1 to $10,000,000. `min_employers` is from 2 to 10,000, and times `max_share_percent` has to reach 100. A draft of over 64 MiB gets 413, which takes about 400,000 ranges if the codes are long. With 250,000 advertisements a year, 1,365 occupations and 111 regions, a draft has 26,000 ranges and takes about a second.
+**Limits.** A batch has at most 2,000 items, a page 1,000 and a hierarchy 10 levels. A code is up to 64 lower-case letters, digits or hyphens. `min_employers` is from 2 to 10,000, and times `max_share_percent` has to reach 100. A draft of over 64 MiB gets 413, which takes about 400,000 ranges if the codes are long. With 250,000 advertisements a year, 1,365 occupations and 111 regions, a draft has 26,000 ranges and takes about a second.
+
+Each end of an advertisement's pay, times its periods in a year and unrounded, must be from $10,000 to $2,000,000 inclusive, or the whole batch gets 400. A slip inside that limit, such as $900,000 for $90,000, can't be told from real pay.
 
 ## What's proved
 
@@ -113,6 +115,9 @@ A list replies with `{items, next}`, and takes `?limit=` and `?from=NEXT`. An er
 
 **A batch of nodes** (`save_nodes` in src/hierarchy_routes.stet)
 - It changes a node's parent only if it gives that node a parent or null, and then saves just what it gave. A new node that's given neither is a root.
+
+**What any route can store** (`rules` in src/state.stet, which the store also checks on every write)
+- An advertisement that's added, or whose pay is changed, has both ends of its pay within the limit. So its salary is within it too.
 
 **A draft is hidden**
 - The lookup behind those routes answers someone who isn't signed in just as it would if the draft didn't exist, refusals included. It always opens a released edition.

@@ -47,6 +47,8 @@ fn save_batch(analyst: Analyst, request: Request, batch: Batch) -> Response {
   })
 }
 
+const implausible = "must come to between $10,000 and $2,000,000 a year"
+
 // An id that's loaded again replaces its row, so overlapping exports count nothing twice. A failure
 // makes the store discard the edits.
 fn save_entries(edit state: State, entries: [Entry]) -> Loaded {
@@ -55,6 +57,8 @@ fn save_entries(edit state: State, entries: [Entry]) -> Loaded {
     Entry { id, employer, occupation, region, posted_on, pay } = entry
     if ids.has(id) { fail bad_entry(at, "id", "is in the batch twice") }
     ids.add(id)
+    if not pay.per.is_plausible(pay.from) { fail bad_entry(at, "pay.from", implausible) }
+    if not pay.per.is_plausible(pay.to else pay.from) { fail bad_entry(at, "pay.to", implausible) }
 
     advertisement = Advertisement { employer, occupation, region, posted_on, pay }
     for kind in Kind.all {

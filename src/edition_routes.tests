@@ -89,7 +89,7 @@ test "an editor releases what was drafted, and nothing changes it afterward" {
     expect anonymous().get("{edition}/comparisons/nurse/wa").int_at("change.jobs") == 1
 
     for year in [2025, 2026] {
-      advertise(ann, "nurse", "perth", year, [1, 2, 3, 4, 5, 6, 7])
+      advertise(ann, "nurse", "perth", year, List.filled_by(7, at => 10_000 + at))
       advertise(ann, "surveyor", "sydney", year, five_salaries)
       expect ann.delete("/advertisements/nurse-perth-{year}-0").status() == 204
     }

@@ -5,7 +5,7 @@
 // - a released edition and a newer draft, each with the method (2, 100) and a tab in its title
 import server/scenarios { TestClient, anonymous }
 import ./main
-import ./scenes
+import ./scenes { Ad, load }
 
 with scenarios
 
@@ -55,5 +55,12 @@ test "older pay and names are shown and used, until they're deleted" {
     expect boss.delete("/advertisements/low").status() == 204
     after = boss.get("/editions/{boss.post("/editions", new).text_at("id")}/figures/nurse/wa")
     expect after.int_at("range.advertisements") == 3 and after.int_at("range.upper") == 187_720_000
+  })
+}
+
+test "older pay is refused if it's sent again, and can be corrected" {
+  with_old_data(boss => {
+    expect load(boss, [Ad { id: "low", salary: 45 }]).status() == 400
+    expect load(boss, [Ad { id: "low", salary: 45_000 }]).body == `{"added":0,"replaced":1}`
   })
 }
