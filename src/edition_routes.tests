@@ -137,3 +137,18 @@ test "the base year is the one before, unless a draft names an earlier one" {
     expect ann.post("/editions", `{"title":"Guide","year":2026,"base_year":2026}`).status() == 400
   })
 }
+
+test "a draft can't switch off the limit on an employer's weight" {
+  with_board(ann => {
+    advertise(ann, "nurse", "perth", 2026, five_salaries)
+    methods = [(3, 50), (3, 34), (3, 51), (3, 33), (2, 50), (2, 100), (5, 100)]
+    statuses = methods.map(((employers, share)) => {
+      method = json.object().put("min_employers", employers).put("max_share_percent", share)
+      body = json.object().put("title", "Guide").put("year", 2026).object("method", method)
+      ann.post("/editions", body.finish()).status()
+    })
+
+    expect statuses == [201, 201, 400, 400, 400, 400, 400]
+    expect ann.get("/editions").int_at("items.size") == 2
+  })
+}
