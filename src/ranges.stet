@@ -14,6 +14,10 @@ pub data Method is Json { min_employers: EmployerCount = 5, max_share_percent: P
   where min_employers * max_share_percent >= 100,
     "needs min_employers times max_share_percent to be at least 100"
 
+// Whether a new draft may use it. Older guides may have weaker methods, so this can't be part of
+// Method's own `where`.
+pub fn Method.limits_weight(self) -> Bool { @min_employers >= 3 and @max_share_percent <= 50 }
+
 // One advertisement. Employers that have an owner in common have the same number.
 pub data Offer { employer: Int, salary: Salary }
 
@@ -48,6 +52,17 @@ pub spec fn Range.describes(self, offers: [Offer], method: Method) -> Bool {
     and is_quartile(offers, @cap, 25, @lower)
     and is_quartile(offers, @cap, 50, @middle)
     and is_quartile(offers, @cap, 75, @upper)
+}
+
+// In a new draft, no employer outweighs the others together, and there are at least two others.
+pub proof fn nobody_has_a_majority(range: Range, offers: [Offer], method: Method) {
+  require method.limits_weight(), range.describes(offers, method)
+  claim employers_in(offers).size >= 3
+  claim every employer in employers_in(offers) {
+    2 * min(count_from(offers, employer), range.cap) <= weight_of(offers, range.cap)
+  }
+
+  unfold range.describes(offers, method)
 }
 
 // Whether there's a range exactly if the offers come from enough employers, and it describes them.

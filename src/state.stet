@@ -108,6 +108,11 @@ pub State is saved_state.Stored {
     kept_plausible = tx.keeps_rule("new pay is plausible", plausible)
     proved require kept_plausible
 
+    limited =
+      guides.all_new_values(before.guides, it => it.method, method => method.limits_weight())
+    kept_limited = tx.keeps_rule("a new guide limits each employer's weight", limited)
+    proved require kept_limited
+
     paired = editions.all_changes(before.editions, (id, _, _) => editions.has(id) == guides.has(id))
       and guides.all_changes(before.guides, (id, _, _) => editions.has(id) == guides.has(id))
     kept_paired = tx.keeps_rule("each edition has a guide", paired)

@@ -4,10 +4,10 @@ import ./groups { Classification }
 import ./hierarchy { Hierarchy }
 import ./ranges { Method }
 
-fn empty_guide(min_employers: Int) -> Frozen<Guide> {
+fn empty_guide(method: Method = Method {}) -> Frozen<Guide> {
   nothing = Hierarchy { nodes: Map() }
   classification = Classification { occupations: nothing, regions: nothing }
-  Frozen.of(guide.draft(Method { min_employers }, classification, Map(), Map()))
+  Frozen.of(guide.draft(method, classification, Map(), Map()))
 }
 
 fn advertisement_in(region: Code) -> Advertisement {
@@ -35,7 +35,7 @@ fn refusal(role: Role, make_edit: fn(edit State)) -> Text? {
   before.advertisements.insert("1", advertisement_in("x"))
   for (id, edition) in [("draft", a_draft), ("released", a_release)] {
     before.editions.insert(id, edition)
-    before.guides.insert(id, empty_guide(5))
+    before.guides.insert(id, empty_guide())
   }
 
   var after = copy before, tx = saved_state.fake_tx("ann", Moment.epoch(), role.rank)
@@ -69,6 +69,16 @@ test "new pay is plausible" {
   expect refusal(:admin, state => state.advertisements.put(id, slip)) == "new pay is plausible"
 }
 
+test "a new guide limits each employer's weight" {
+  (min_employers, max_share_percent) = each((2, 50), (3, 51))
+  broken = refusal(:admin, state => {
+    state.editions.insert("new", a_draft)
+    state.guides.insert("new", empty_guide(Method { min_employers, max_share_percent }))
+  })
+
+  expect broken == "a new guide limits each employer's weight"
+}
+
 test "each edition has a guide" {
   rule = "each edition has a guide"
   expect refusal(:admin, state => state.guides.remove("released")) == rule
@@ -83,8 +93,8 @@ test "a released edition never changes" {
 }
 
 test "a guide is never edited" {
-  id = each("draft", "released")
-  expect refusal(:admin, state => state.guides.put(id, empty_guide(6))) == "a guide is never edited"
+  (id, other) = (each("draft", "released"), empty_guide(Method { min_employers: 6 }))
+  expect refusal(:admin, state => state.guides.put(id, other)) == "a guide is never edited"
 }
 
 test "only an editor releases an edition" {
