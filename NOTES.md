@@ -2,7 +2,6 @@
 
 ## Open questions about the spec
 The owner has answered these in TICKET.md, and the program doesn't follow those answers yet.
-- **How weak a method may a draft ask for?** Down to two employers and a share of 100%, which limits nobody's weight. Only the editor stands in the way. The alternative is a floor that no draft can go below.
 - **Must names be printable?** Not yet.
 
 ## Rules that must always hold
@@ -15,6 +14,7 @@ The owner has answered these in TICKET.md, and the program doesn't follow those 
 7. The public sees a guide only once an editor has released it.
 8. A node's parent changes only when an analyst gives it another, or null.
 9. No request stores pay with an end that comes to under $10,000 or over $2,000,000 a year.
+10. No request stores a method with fewer than 3 employers, or a share of over 50%.
 
 ## Other rules
 - Employers are independent if they have no owner in common. Analysts record who owns whom, and a parent company and all of its subsidiaries count as one employer.

@@ -88,7 +88,7 @@ A batch is saved whole or not at all, and a code or an id that's sent again repl
 
 A list replies with `{items, next}`, and takes `?limit=` and `?from=NEXT`. An error is `{error, message, field?}`. A write that repeats an `Idempotency-Key` header isn't done twice.
 
-**Limits.** A batch has at most 2,000 items, a page 1,000 and a hierarchy 10 levels. A code is up to 64 lower-case letters, digits or hyphens. `min_employers` is from 2 to 10,000, and times `max_share_percent` has to reach 100. A draft of over 64 MiB gets 413, which takes about 400,000 ranges if the codes are long. With 250,000 advertisements a year, 1,365 occupations and 111 regions, a draft has 26,000 ranges and takes about a second.
+**Limits.** A batch has at most 2,000 items, a page 1,000 and a hierarchy 10 levels. A code is up to 64 lower-case letters, digits or hyphens. `min_employers` is from 3 to 10,000, `max_share_percent` is at most 50, and their product has to reach 100. A draft of over 64 MiB gets 413, which takes about 400,000 ranges if the codes are long. With 250,000 advertisements a year, 1,365 occupations and 111 regions, a draft has 26,000 ranges and takes about a second.
 
 Each end of an advertisement's pay, times its periods in a year and unrounded, must be from $10,000 to $2,000,000 inclusive, or the whole batch gets 400. A slip inside that limit, such as $900,000 for $90,000, can't be told from real pay.
 
@@ -118,6 +118,7 @@ Each end of an advertisement's pay, times its periods in a year and unrounded, m
 
 **What any route can store** (`rules` in src/state.stet, which the store also checks on every write)
 - An advertisement that's added, or whose pay is changed, has both ends of its pay within the limit. So its salary is within it too.
+- A new guide's method has at least 3 employers and a share of at most 50%. So no owner has over half of a range's weight. That a draft's guide has the method that was asked for is checked on every call.
 
 **A draft is hidden**
 - The lookup behind those routes answers someone who isn't signed in just as it would if the draft didn't exist, refusals included. It always opens a released edition.
@@ -132,7 +133,7 @@ Each end of an advertisement's pay, times its periods in a year and unrounded, m
 **Checked on every write:** only an editor or an admin releases an edition, and every code that's referred to is defined.
 
 **Only tested**
-- That a draft's route uses the years and the method that were asked for and saves that guide, and that the other routes pass on the caller, the edition and the group that were asked for.
+- That a draft's route uses the years that were asked for and saves that guide, and that the other routes pass on the caller, the edition and the group that were asked for.
 - That a null `parent` is told from a missing one as JSON is read, and that sending a list back restores it.
 - The number of each period in a year.
 - The rest of a caption, and paging, including that no item is left out and that cursors don't give a draft away.

@@ -55,11 +55,14 @@ fn view(id: Str, edition: Edition, content: Guide) -> EditionView {
 
 type Year = Int where 1 <= it <= 9_999
 
+type NewMethod = Method
+  where it.limits_weight(), "needs min_employers of at least 3, and max_share_percent of at most 50"
+
 data NewEdition is Json {
   title: Name,
   year: Year,
   base_year: Year? = none,
-  method: Method = Method {},
+  method: NewMethod = Method {},
 }
 
 // The guide is worked out from one moment's data, and outside of the change so that other writers
@@ -75,6 +78,9 @@ fn draft(analyst: Analyst, request: Request, new: NewEdition) -> Response {
   })
 
   database.write(request, analyst.caller, (state, tx) => {
+    // The proof of the store's rule can't follow the guide out of `database.read`.
+    if content.method != new.method { panic("a guide has the method that it was drafted with") }
+
     if content.ranges.is_empty() {
       fail error.conflict("No group has enough employers in that year.", code: "too_few_employers")
     }
