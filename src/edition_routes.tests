@@ -152,3 +152,11 @@ test "a draft can't switch off the limit on an employer's weight" {
     expect ann.get("/editions").int_at("items.size") == 2
   })
 }
+
+test "a title can't have a control character" {
+  with_board(ann => {
+    advertise(ann, "nurse", "perth", 2026, five_salaries)
+    refused = ann.post("/editions", `{"title":"Guide\t2026","year":2026}`)
+    expect refused.status() == 400 and refused.text_at("field") == "title"
+  })
+}

@@ -195,3 +195,17 @@ test "parents change only as they're sent, and sending a list back restores it" 
     expect boss.get("/hierarchies/{kind.name}").json_at("items") == first_list
   })
 }
+
+test "a name can't have a control character, but may have accents or repeat" {
+  with_server(() => {
+    (boss, kind) = (log_in("boss"), each(Kind.all).name)
+    for nodes in [`[{"code":"x","name":"Perth\n"}]`, `[{"code":"x","name":"a\u0085b"}]`] {
+      refused = send(boss, kind, nodes)
+      expect refused.status() == 400 and refused.text_at("field") == "nodes[0].name"
+    }
+
+    expect send(boss, kind, `[{"code":"x","name":"Māori – café"}]`).status() == 200
+    twins = `[{"code":"y","name":"Central Coast"},{"code":"z","name":"Central Coast"}]`
+    expect send(boss, kind, twins).int_at("added") == 2
+  })
+}
