@@ -4,7 +4,7 @@ import server/saved_state { Tx }
 import server/store
 import ./access { Role }
 import ./guide { Guide }
-import ./hierarchy { Code, Kind, Name, Node }
+import ./hierarchy { Code, Kind, Name, Node, has_no_controls }
 import ./pay { Pay }
 
 // The name of the node's Kind, and its code.
@@ -112,6 +112,11 @@ pub State is saved_state.Stored {
       guides.all_new_values(before.guides, it => it.method, method => method.limits_weight())
     kept_limited = tx.keeps_rule("a new guide limits each employer's weight", limited)
     proved require kept_limited
+
+    printable = nodes.all_new_values(before.nodes, it => it.name, name => has_no_controls(name))
+      and editions.all_new_values(before.editions, it => it.title, title => has_no_controls(title))
+    kept_printable = tx.keeps_rule("a new name or title has no control characters", printable)
+    proved require kept_printable
 
     paired = editions.all_changes(before.editions, (id, _, _) => editions.has(id) == guides.has(id))
       and guides.all_changes(before.guides, (id, _, _) => editions.has(id) == guides.has(id))

@@ -79,6 +79,17 @@ test "a new guide limits each employer's weight" {
   expect broken == "a new guide limits each employer's weight"
 }
 
+test "a new name or title has no control characters" {
+  // This goes beyond the last control, and takes in a line separator and a mark of direction.
+  point = if each(true, false) { each(0..0x180) } else { each(0x2028, 0x200f, 0x1f600) }
+  text: Name = "a{Char.of(u32(point)) else panic("it's a character")}b"
+  is_control = point < 32 or 127 <= point < 160
+  rule: Text? = if is_control { "a new name or title has no control characters" } else { none }
+  expect refusal(:admin, state => state.nodes.put(("regions", "x"), Node { name: text })) == rule
+  expect refusal(:admin, state => state.editions.put("draft", Edition { ..a_draft, title: text }))
+    == rule
+}
+
 test "each edition has a guide" {
   rule = "each edition has a guide"
   expect refusal(:admin, state => state.guides.remove("released")) == rule
