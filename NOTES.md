@@ -1,8 +1,7 @@
 # Notes
 
 ## Open questions about the spec
-The owner has answered these in TICKET.md, and the program doesn't follow those answers yet.
-- **Must names be printable?** Not yet.
+None.
 
 ## Rules that must always hold
 1. Every published range rests on at least the edition's minimum count of independent employers.
@@ -15,6 +14,9 @@ The owner has answered these in TICKET.md, and the program doesn't follow those 
 8. A node's parent changes only when an analyst gives it another, or null.
 9. No request stores pay with an end that comes to under $10,000 or over $2,000,000 a year.
 10. No request stores a method with fewer than 3 employers, or a share of over 50%.
+11. No request stores a node's name or an edition's title with a character in U+0000–U+001F or U+007F–U+009F.
+
+Rules 9 to 11 are about what's sent. Older rows that break them still open and are used, and a new guide copies the names as they are.
 
 ## Other rules
 - Employers are independent if they have no owner in common. Analysts record who owns whom, and a parent company and all of its subsidiaries count as one employer.
@@ -26,6 +28,7 @@ The owner has answered these in TICKET.md, and the program doesn't follow those 
 - One job is enough for a comparison, and its caption still names the whole group. It says how many advertisements it covers.
 - A released edition can't be withdrawn. A correction is another edition for the same year.
 - An older draft may be released, with the figures that it was drafted with, even if the calculation has been corrected since.
+- An older name with a control character has to be corrected before its node can be sent again, whether to move it or as part of a list that's sent back.
 - Names may repeat, so two groups can have the same caption. Only codes are distinct.
 - A draft reads both of its years with the hierarchies and ownership of the moment that it's drafted.
 - Half a dollar is rounded up, in a salary and in an average. A percentage that's halfway between two hundredths goes to the even one.

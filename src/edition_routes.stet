@@ -7,7 +7,7 @@ import server/verbs { Verbs }
 import ./access { Analyst, Editor, Reader }
 import ./drafting
 import ./guide { Guide }
-import ./hierarchy { Name }
+import ./hierarchy { NewName }
 import ./paging { Page, Wanted }
 import ./ranges { Method }
 import ./state { database, Edition, State }
@@ -59,7 +59,7 @@ type NewMethod = Method
   where it.limits_weight(), "needs min_employers of at least 3, and max_share_percent of at most 50"
 
 data NewEdition is Json {
-  title: Name,
+  title: NewName,
   year: Year,
   base_year: Year? = none,
   method: NewMethod = Method {},

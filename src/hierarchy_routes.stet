@@ -4,7 +4,7 @@ import json { Json }
 import server/http { Request, Response }
 import server/verbs { Verbs }
 import ./access { Analyst }
-import ./hierarchy { Code, Kind, Name, Node, max_levels }
+import ./hierarchy { Code, Kind, Name, NewName, Node, max_levels }
 import ./paging { Page, Wanted }
 import ./state { database, NodeKey, State }
 
@@ -17,7 +17,7 @@ pub fn add_routes(edit router: http.Router<Text>) {
 }
 
 // `parent` is none if it was left out, and `some(none)` if it was null.
-data Definition is Json { code: Code, name: Name, parent: Code?? = none }
+data Definition is Json { code: Code, name: NewName, parent: Code?? = none }
 type Definitions = List<Definition> where it.size <= 2_000, "can have at most 2,000 items"
 data Batch is Json { nodes: Definitions }
 data Defined is Json { added: Int, replaced: Int }

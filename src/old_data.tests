@@ -64,3 +64,11 @@ test "older pay is refused if it's sent again, and can be corrected" {
     expect load(boss, [Ad { id: "low", salary: 45_000 }]).body == `{"added":0,"replaced":1}`
   })
 }
+
+test "an older name is refused if it's sent again, and can be corrected" {
+  with_old_data(boss => {
+    same = `{"nodes":[{"code":"wa","name":"Western\nAustralia"}]}`
+    expect boss.post("/hierarchies/regions", same).text_at("field") == "nodes[0].name"
+    expect boss.post("/hierarchies/regions", same.replace(`\n`, " ")).int_at("replaced") == 1
+  })
+}
