@@ -15,6 +15,7 @@ None.
 9. No request stores pay with an end that comes to under $10,000 or over $2,000,000 a year.
 10. No request stores a method with fewer than 3 employers, or a share of over 50%.
 11. No request stores a node's name or an edition's title with a character in U+0000–U+001F or U+007F–U+009F.
+12. Following `next` gives each item of a list once.
 
 Rules 9 to 11 are about what's sent. Older rows that break them still open and are used, and a new guide copies the names as they are.
 

@@ -1,0 +1,53 @@
+// Follows `next` through every list. Add a new one to `lists`.
+import server/scenarios { TestClient }
+import ./scenes { advertise, drafted, five_salaries, hire, with_board }
+
+with scenarios
+
+// Each list is the start of its address, and how many items it has.
+fn with_lists(scene: fn(TestClient, [(Text, Int)])) {
+  with_board(ann => {
+    _ = hire("eve", "editor")
+    advertise(ann, "nurse", "perth", 2020, five_salaries[..3])
+    for year in [2025, 2026] {
+      for region in ["outback", "perth", "sydney"] {
+        advertise(ann, "nurse", region, year, five_salaries)
+      }
+    }
+
+    editions = List.filled_by(3, _ => drafted(ann))
+    lists: List<(Text, Int)> = [
+      ("/staff?", 3),
+      ("/advertisements?year=2020&", 3),
+      ("{editions[0]}/basket?", 3),
+      ("/editions?", 3),
+      ("/hierarchies/regions?", 5),
+      ("{editions[0]}/figures?", 20),
+    ]
+
+    scene(scenes.log_in("boss"), lists)
+  })
+}
+
+// The items on each page, from the first to the one whose `next` is null.
+fn pages_of(client: TestClient, list: Str, limit: Int) -> List<List<Text>> {
+  var pages = List<List<Text>>(), from = ""
+  loop {
+    page = client.get("{list}limit={limit}&from={from.percent_encode()}")
+    pages.push(List.filled_by(page.int_at("items.size"), at => page.json_at("items.{at}")))
+    if page.json_at("next") == "null" { return pages }
+    from = page.text_at("next")
+  }
+}
+
+test "following `next` gives each item of a list once, and ends with the last" {
+  with_lists((boss, lists) => {
+    for (list, size) in lists {
+      whole = pages_of(boss, list, 1_000)[0]
+      expect whole.size == size and Set.of(whole).size == size
+      for limit in 1..=4 {
+        expect pages_of(boss, list, limit) == whole.chunks(limit).map(page => copy page)
+      }
+    }
+  })
+}
