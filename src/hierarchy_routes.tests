@@ -1,3 +1,4 @@
+import tasks
 import server/scenarios { Reply, TestClient, anonymous }
 import ./scenes { advertise, define, drafted, log_in, new_edition, with_server }
 
@@ -207,5 +208,16 @@ test "a name can't have a control character, but may have accents or repeat" {
     expect send(boss, kind, `[{"code":"x","name":"Māori – café"}]`).status() == 200
     twins = `[{"code":"y","name":"Central Coast"},{"code":"z","name":"Central Coast"}]`
     expect send(boss, kind, twins).int_at("added") == 2
+  })
+}
+
+test "a rename that races with a move never undoes it" {
+  with_subsidiaries(boss => {
+    batches = [`[{"code":"e","name":"E Health"}]`, `[{"code":"e","name":"E","parent":"a"}]`]
+    statuses = simulate(only: [], () => tasks.map_index(2, i => {
+      send(boss, "employers", batches[i]).status()
+    }))
+
+    expect statuses == [200, 200] and listed_parents(boss, "employers")["e"] == "a"
   })
 }
