@@ -61,8 +61,6 @@ pub proof fn nobody_has_a_majority(range: Range, offers: [Offer], method: Method
   claim every employer in employers_in(offers) {
     2 * min(count_from(offers, employer), range.cap) <= weight_of(offers, range.cap)
   }
-
-  unfold range.describes(offers, method)
 }
 
 // Whether there's a range exactly if the offers come from enough employers, and it describes them.
