@@ -92,7 +92,7 @@ A list replies with `{items, next}`, and takes `?limit=` and `?from=NEXT`. An er
 
 Each end of an advertisement's pay, times its periods in a year and unrounded, must be from $10,000 to $2,000,000 inclusive, or the whole batch gets 400. A slip inside that limit, such as $900,000 for $90,000, can't be told from real pay. A node's name or an edition's title gets 400 if it has a control character, which is one in U+0000–U+001F or U+007F–U+009F.
 
-The limits on pay, methods, names and titles apply only to what's sent. Older data that breaks them still opens: advertisements count until they're replaced or deleted, names stay, and drafts can be released.
+The limits on pay, methods, names and titles apply only to what's sent. Older data that breaks them still opens: advertisements count until they're replaced or deleted, names stay, and drafts can be released. Such a name is refused if it's sent again, even in a list that's sent back.
 
 ## What's proved
 
@@ -121,7 +121,7 @@ The limits on pay, methods, names and titles apply only to what's sent. Older da
 **What any route can store** (`rules` in src/state.stet, which the store also checks on every write)
 - An advertisement that's added, or whose pay is changed, has both ends of its pay within the limit. So its salary is within it too.
 - A new guide's method has at least 3 employers and a share of at most 50%. So no owner has over half of a range's weight. That a draft's guide has the method that was asked for is checked on every call.
-- A name or a title that a node or an edition is given has no control characters.
+- A node's name or an edition's title that's added or changed has no control characters.
 
 **A draft is hidden**
 - The lookup behind those routes answers someone who isn't signed in just as it would if the draft didn't exist, refusals included. It always opens a released edition.
@@ -140,7 +140,7 @@ The limits on pay, methods, names and titles apply only to what's sent. Older da
 - That a null `parent` is told from a missing one as JSON is read, and that sending a list back restores it.
 - The number of each period in a year.
 - The rest of a caption, and paging, including that no item is left out and that cursors don't give a draft away.
-- That input outside the limits gets 400 with its `field`, and that input inside them is accepted.
+- Just where the limits on pay and on characters fall, since the routes and the store's rules share those two tests. Also that input outside the limits gets 400 with its `field`, and that input inside them is accepted.
 - That a released edition's replies stay the same as time passes and after a restart, and that data from before the limits still works.
 - Roles, who may remove an admin, the refusal of cycles, and surviving crashes and races.
 
