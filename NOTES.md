@@ -8,7 +8,7 @@ None.
 2. A range's lower, middle and upper figures are in order.
 3. No employer carries more than the edition's share of a range's weight, however much it advertises.
 4. A pooled figure always names the wider group that it describes.
-5. A released edition never changes, whatever is loaded, corrected or reorganized afterward.
+5. A released edition never changes, whatever is loaded, corrected or reorganized afterward. One from before margins replies without them.
 6. A change in which jobs were advertised is never reported as a change in pay.
 7. The public sees a guide only once an editor has released it.
 8. A node's parent changes only when an analyst gives it another, or null.
@@ -16,13 +16,17 @@ None.
 10. No request stores a method with fewer than 3 employers, or a share of over 50%.
 11. No request stores a node's name or an edition's title with a character in U+0000–U+001F or U+007F–U+009F.
 12. Following `next` gives each item of a list once.
+13. Pay is said to have risen or fallen only when its change at the base year's mix is larger than its margin.
+14. No figure or comparison has a margin over its edition's limit.
 
 Rules 9 to 11 are about what's sent. Older rows that break them still open and are used, and a new guide copies the names as they are.
+
+Rule 14 isn't about the basket, which shows each job's ranges however wide their margins are.
 
 ## Other rules
 - Employers are independent if they have no owner in common. Analysts record who owns whom, and a parent company and all of its subsidiaries count as one employer.
 - A range needs five employers, and none may have over 20% of its weight, unless a draft asks otherwise. An edition states both, and the editor who releases it approves them.
-- A thin group is widened by region first, since the job says more about pay than the place does. The occupation is widened only if even the widest region is too thin.
+- A thin group is widened by region first, since the job says more about pay than the place does. The occupation is widened only if even the widest region is too thin. A group whose margin is over the limit is widened in the same order.
 - A typical range is the lower quartile, the median and the upper quartile.
 - A year is a calendar year, by the day that an advertisement was posted.
 - The fixed mix has the jobs with enough employers of their own in both years, in the base year's proportions. Thin jobs are left out, because a pooled figure moves when the mix inside its pool does.
@@ -33,9 +37,11 @@ Rules 9 to 11 are about what's sent. Older rows that break them still open and a
 - Names may repeat, so two groups can have the same caption. Only codes are distinct.
 - A draft reads both of its years with the hierarchies and ownership of the moment that it's drafted.
 - Half a dollar is rounded up, in a salary and in an average. A percentage that's halfway between two hundredths goes to the even one.
-- A draft in which no group has enough employers is refused with 409 `too_few_employers`.
+- A margin is always rounded up. It's compared with a limit or a change in whole dollars, and never by its rounded percentage.
+- A draft in which no group has enough employers is refused with 409 `too_few_employers`. If some have, but every range is over the limit on margins, it's refused with 409 `too_uncertain`, even if a comparison would pass.
+- A caption gives the reason of the group that was asked about. So a thin group has "too few employers", even if a wider one was then passed over for its margin.
 - An advertisement may name an occupation or a region that has others below it. It then counts for that group and the wider ones, and is a job of its own in a comparison.
-- A group with no advertisements at all still gets the figure of the first wider group that has enough employers.
+- A group with no advertisements at all still gets the figure of the first wider group that has enough employers, and a margin within any limit.
 - Widening stops at a root. So unrelated occupations are pooled only if analysts give them a parent in common.
 - An editor may release a draft of their own, or one that's older than the latest advertisements.
 - To change someone's role, an admin removes them and adds them again. Their drafts stay.
