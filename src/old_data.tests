@@ -4,7 +4,6 @@
 // - the region `wa`, whose name has a line break
 // - a released edition and a newer draft, each with the method (2, 100) and a tab in its title
 import server/scenarios { TestClient, anonymous }
-import ./main
 import ./scenes { Ad, load }
 
 with scenarios
@@ -14,12 +13,7 @@ const data_files = embed "../test/old-data/data/"
 // Each line is a path, a space, and what the public was given there.
 const old_replies: Str = embed "../test/old-data/replies.txt"
 
-fn with_old_data(scene: fn(TestClient)) {
-  named = data_files.map(((name, bytes)) => ("data/{name}", bytes))
-  files = named.map(file => (file.0[..], file.1))
-  settings = ["ADMIN_NAME=boss", "ADMIN_PASSWORD=boss password"]
-  scenarios.run(main.main, settings: settings, files: files, () => scene(scenes.log_in("boss")))
-}
+fn with_old_data(scene: fn(TestClient)) { scenes.with_stored(data_files, scene) }
 
 test "an edition that an older build released replies the same, byte for byte" {
   with_old_data(_ => {

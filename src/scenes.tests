@@ -3,8 +3,15 @@ import json
 import server/scenarios { Reply, TestClient, anonymous, as_user }
 import ./main
 
-pub fn with_server(scene: fn()) {
-  scenarios.run(main.main, settings: ["ADMIN_NAME=boss", "ADMIN_PASSWORD=boss password"], scene)
+const admin_settings = ["ADMIN_NAME=boss", "ADMIN_PASSWORD=boss password"]
+
+pub fn with_server(scene: fn()) { scenarios.run(main.main, settings: admin_settings, scene) }
+
+// Starts the server with these files in its data folder, and logs its admin in.
+pub fn with_stored(data_files: [(Str, [u8])], scene: fn(TestClient)) {
+  named = data_files.map(((name, bytes)) => ("data/{name}", bytes))
+  files = named.map(file => (file.0[..], file.1))
+  scenarios.run(main.main, settings: admin_settings, files: files, () => scene(log_in("boss")))
 }
 
 pub fn log_in(name: Str) -> TestClient {

@@ -1,0 +1,49 @@
+// Starts the server on data from before it had margins. The build at commit cc3ee61 wrote that
+// data, and gave the replies that are kept beside it. It has:
+// - five Perth nurses in each of 2025 and 2026, and one in the outback, which is pooled into WA
+// - a released edition and a newer draft, both for 2026
+import server/scenarios { TestClient, anonymous, kill, start }
+import ./scenes { drafted, with_stored }
+
+with scenarios
+
+const data_files = embed "../test/before-margins/data/"
+
+// Each line is a path, a space, and what the staff were given there.
+const old_replies: Str = embed "../test/before-margins/replies.txt"
+
+fn edition_at(staff: TestClient, position: Int) -> Text {
+  "/editions/{staff.get("/editions").text_at("items.{position}.id")}"
+}
+
+// Compares the replies whose paths have this start, and returns how many there are.
+fn count_unchanged(client: TestClient, prefix: Str) -> Int {
+  lines = old_replies.lines().filter(line => line.starts_with(prefix))
+  for line in lines {
+    (path, body) = line.cut(' ')
+    expect body == client.get(path).body
+  }
+
+  lines.size
+}
+
+test "editions from before margins reply the same, byte for byte" {
+  with_stored(data_files, boss => {
+    expect count_unchanged(boss, "/editions") == 19
+    expect count_unchanged(anonymous(), edition_at(boss, 1)) == 9
+  })
+}
+
+test "a draft from before margins can be released, and still has none" {
+  with_stored(data_files, boss => {
+    (draft, released) = (edition_at(boss, 0), edition_at(boss, 1))
+    reply = boss.post("{draft}/release", "")
+    expect reply.status() == 200 and not reply.contains("margin")
+
+    _ = drafted(boss)
+    kill()
+    start([])
+    expect count_unchanged(anonymous(), "{draft}/") == 8
+    expect count_unchanged(anonymous(), released) == 9
+  })
+}
