@@ -47,3 +47,11 @@ test "a draft from before margins can be released, and still has none" {
     expect count_unchanged(anonymous(), released) == 9
   })
 }
+
+test "a new draft from the same advertisements has margins" {
+  with_stored(data_files, boss => {
+    edition = drafted(boss)
+    expect boss.get("{edition}/figures/nurse/outback").int_at("range.margin") == 14_000
+    expect boss.get("{edition}/basket").int_at("items.0.base.margin") == 3_000
+  })
+}

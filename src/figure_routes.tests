@@ -11,7 +11,7 @@ test "a group with enough employers has its own range" {
     expect figure.json_at("scope.pooled") == "false"
     expect figure.text_at("scope.statement") == "Describes NURSE in PERTH."
     expect figure.json_at("range")
-      == `{"lower":80000,"middle":90000,"upper":100000,"employers":5,"advertisements":5,"cap":1,"weight":5}`
+      == `{"lower":80000,"middle":90000,"upper":100000,"employers":5,"advertisements":5,"cap":1,"weight":5,"margin":20000}`
   })
 }
 

@@ -9,6 +9,9 @@ import ./pay { Salary }
 pub type EmployerCount = Int where 2 <= it <= 10_000
 pub type Percent = Int where 1 <= it <= 100
 
+// How far an amount may be off by chance, in whole dollars.
+pub type Margin = Int where it >= 0
+
 // Without the `where`, a group could have enough employers and yet no way to share out its weight.
 pub data Method is Json { min_employers: EmployerCount = 5, max_share_percent: Percent = 20 }
   where min_employers * max_share_percent >= 100,
@@ -33,6 +36,9 @@ pub data Range is Json {
 
   // How many advertisements the employers count as together.
   weight: Int,
+
+  // How far the middle may be off. Only a range that was drafted before margins has none.
+  margin: Margin? = none,
 } where lower <= middle <= upper, weight >= 1
 
 // All that's promised of a range, given the offers that it stands for.
@@ -118,6 +124,11 @@ pub fn range_of(offers: [Offer], method: Method) -> Range? {
   middle = percentile(employers, cap, 50, lower, highest)
   upper = percentile(employers, cap, 75, middle, highest)
 
+  // Even the lowest salary has at least 0% of the weight at or below it.
+  spread = spread_for(employers.size)
+  low = if spread == 50 { lowest } else { percentile(employers, cap, 50 - spread, lowest, middle) }
+  high = percentile(employers, cap, 50 + spread, middle, highest)
+
   // What was found from the employers' lists holds of the offers as a whole.
   proof same_weight(offers, employers, cap)
   proof same_weight(offers, employers, cap + 1)
@@ -134,7 +145,20 @@ pub fn range_of(offers: [Offer], method: Method) -> Range? {
     advertisements: offers.size,
     cap,
     weight: total_weight(employers, cap),
+    margin: (high - low).ceil_div(2),
   }
+}
+
+type Spread = Int where 1 <= it <= 50
+
+// How many percent of the weight a margin takes in, on each side of the middle. It's 100 over the
+// square root of the count, rounded up. Comparing squares keeps that exact.
+fn spread_for(employers: Size) -> Spread {
+  for spread in 1..50 {
+    if spread * spread * employers >= 100 * 100 { return spread }
+  }
+
+  50
 }
 
 fn by_employer(offers: [Offer]) -> List<List<Offer>> {

@@ -29,6 +29,7 @@ test "a thousand advertisements from one employer count as one among five" {
     advertisements: 1_004,
     cap: 1,
     weight: 5,
+    margin: 40,
   }
 }
 
@@ -72,11 +73,18 @@ test "fractions are exact when their common denominator needs more than 128 bits
 test "the smallest and largest salaries" {
   top = 20_000_000_000
   expect figures([[1], [1], [1], [top], [top]]) == (1, 1, top)
+  expect range_of(offers_of([[1], [1], [1], [top], [top]]), Method {})?.margin == top / 2
+}
+
+test "a margin takes in less of the weight as there are more employers" {
+  counts = [2, 4, 5, 17, 24, 25, 99, 100, 2_499, 2_500, 9_999, 10_000, 1_000_000]
+  expect counts.map(count => Int(spread_for(Size(count))))
+    == [50, 50, 45, 25, 21, 20, 11, 10, 3, 2, 2, 1, 1]
 }
 
 type Small = Int where 1 <= it <= 12
 type Advertiser = List<Small> where 1 <= it.size <= 8
-type Advertisers = List<Advertiser> where it.size <= 9
+type Advertisers = List<Advertiser> where it.size <= 30
 
 fn as_salaries(advertisers: [Advertiser]) -> List<List<Salary>> {
   advertisers.map(salaries => salaries.map(salary => Salary(salary)))
@@ -84,7 +92,7 @@ fn as_salaries(advertisers: [Advertiser]) -> List<List<Salary>> {
 
 // Tries each cap in turn, and then lines up copies of each salary in proportion to its weight.
 // Every count up to 8 divides 840, so nothing is rounded.
-fn model(employers: [List<Salary>], share: Int) -> (Int, Int, Int, Int) {
+fn model(employers: [List<Salary>], share: Int) -> (Int, Int, Int, Int, Int?) {
   var cap = 8
   loop {
     weights = employers.map(salaries => min(salaries.size, cap))
@@ -100,7 +108,17 @@ fn model(employers: [List<Salary>], share: Int) -> (Int, Int, Int, Int) {
   }
 
   line.sort()
-  (line[line.size / 4 - 1], line[line.size / 2 - 1], line[line.size * 3 / 4 - 1], cap)
+  p = min((100.0 / F64(employers.size).sqrt()).ceil().to_int() else panic("it's small"), 50)
+  gap = first_with(line, 50 + p) - first_with(line, 50 - p)
+  margin = gap / 2 + gap % 2
+  (line[line.size / 4 - 1], line[line.size / 2 - 1], line[line.size * 3 / 4 - 1], cap, margin)
+}
+
+// The first salary that has at least this much of the line up to and including it.
+fn first_with(line: [Int], percent: Int) -> Int {
+  var count = 1
+  while count * 100 < percent * line.size { count += 1 }
+  line[count - 1]
 }
 
 test "a range agrees with a plain model" (advertisers: Advertisers) {
@@ -110,7 +128,8 @@ test "a range agrees with a plain model" (advertisers: Advertisers) {
   if employers.size < min_employers {
     expect found is none
   } else {
-    expect found.map(it => (it.lower, it.middle, it.upper, it.cap)) == model(employers, share)
+    expect found.map(it => (it.lower, it.middle, it.upper, it.cap, it.margin.map(m => Int(m))))
+      == model(employers, share)
   }
 }
 
