@@ -53,5 +53,8 @@ test "a new draft from the same advertisements has margins" {
     edition = drafted(boss)
     expect boss.get("{edition}/figures/nurse/outback").int_at("range.margin") == 14_000
     expect boss.get("{edition}/basket").int_at("items.0.base.margin") == 3_000
+    found = boss.get("{edition}/comparisons/nurse/outback")
+    expect found.int_at("change.margin.dollars") == 5_000
+    expect found.text_at("change.direction") == "rose"
   })
 }

@@ -7,7 +7,7 @@ import server/verbs { Verbs }
 import ./access { Reader }
 import ./groups { Group }
 import ./guide { Comparison, Guide }
-import ./mix { Change }
+import ./mix { Change, Direction }
 import ./paging { Page, Wanted }
 import ./pay { Salary }
 import ./ranges { Range }
@@ -47,10 +47,15 @@ data ChangeView {
   from_pay: Difference,
   from_mix: Difference,
   total: Difference,
+  margin: Difference?,
+  direction: Direction?,
   jobs: Int,
   advertisements_compared: Int,
   advertisements_in_scope: Int,
 }
+
+// An edition from before margins has to reply as it always has, so a none is left out.
+ChangeView is Json { writes_null = false }
 
 spec fn ChangeView.states(self, change: Change) -> Bool {
   (@base_pay, @pay_at_base_mix, @current_pay)
@@ -71,6 +76,8 @@ fn change_view(content: Guide, comparison: Comparison) -> ChangeView {
     from_pay: difference(change.from_pay(), change.base_pay),
     from_mix: difference(change.from_mix(), change.base_pay),
     total: difference(change.total(), change.base_pay),
+    margin: change.margin.map(margin => difference(margin, change.base_pay)),
+    direction: change.direction(),
     jobs: change.jobs,
     advertisements_compared: change.advertisements,
     advertisements_in_scope: whole.advertisements,

@@ -76,6 +76,18 @@ fn model_average(pairs: [(Int, Int)]) -> Int? {
   (F64(pairs.sum(pair => pair.0 * pair.1)) / F64(pairs.sum(pair => pair.1))).round().to_int()
 }
 
+// These margins are small enough for a float to round them the right way.
+fn model_margin(jobs: [BasketJob]) -> Int? {
+  var squares = 0.0
+  for job in jobs {
+    for range in [job.base, job.current] {
+      squares += F64((try range.margin) * job.base.weight).powi(2)
+    }
+  }
+
+  (squares.sqrt() / F64(jobs.sum(job => job.base.weight))).ceil().to_int()
+}
+
 fn expect_model(parents: Parents, ads: [Ad], base_year: Int, method: Method) {
   guide = draft(stored(parents, ads), base_year, 2026, method)
   groups = Occupation.all.flat_map(occupation => {
@@ -103,6 +115,7 @@ fn expect_model(parents: Parents, ads: [Ad], base_year: Int, method: Method) {
       == model_average(jobs.map(job => (job.current.middle, job.base.weight)))
     expect change.current_pay
       == model_average(jobs.map(job => (job.current.middle, job.current.weight)))
+    expect change.margin is some(margin) and margin == model_margin(jobs)
   }
 }
 

@@ -92,3 +92,56 @@ test "with three employers, a margin is half of the whole gap, rounded up" {
     expect figure(ann, path_of(draft), "perth").int_at("range.margin") == 5_001
   })
 }
+
+fn comparison(ann: TestClient, edition: Str, region: Str) -> Reply {
+  ann.get("{edition}/comparisons/nurse/{region}")
+}
+
+// The change in pay, its margin and its direction.
+fn verdict(found: Reply) -> (Int, Text, Text) {
+  change = found.int_at("change.from_pay.dollars")
+  (change, found.json_at("change.margin"), found.text_at("change.direction"))
+}
+
+test "a comparison has a margin, and says whether its change is clear" {
+  with_nurses(ann => {
+    edition = drafted(ann)
+    expect verdict(comparison(ann, edition, "perth"))
+      == (4_000, `{"dollars":3536,"percent":4.09}`, "rose")
+    expect verdict(comparison(ann, edition, "outback"))
+      == (-10_000, `{"dollars":32016,"percent":29.11}`, "no_clear_change")
+    expect verdict(comparison(ann, edition, "wa"))
+      == (1_666, `{"dollars":6096,"percent":6.74}`, "no_clear_change")
+  })
+}
+
+test "a change that only equals its margin isn't clear" {
+  with_nurses(ann => {
+    advertise(ann, "perth", 2020, [87_000, 88_000, 90_000, 92_000, 93_000])
+    advertise(ann, "perth", 2021, [91_000, 93_000, 95_000, 97_000, 99_000])
+    advertise(ann, "perth", 2022, [91_000, 93_000, 95_001, 97_000, 99_000])
+    advertise(ann, "perth", 2023, [81_000, 83_000, 84_999, 87_000, 89_000])
+    for (year, direction) in [(2021, "no_clear_change"), (2022, "rose"), (2023, "fell")] {
+      found = comparison(ann, path_of(send_draft(ann, year, base_year: 2020)), "perth")
+      expect found.int_at("change.margin.dollars") == 5_000
+      expect found.text_at("change.direction") == direction
+    }
+  })
+}
+
+test "the widest pay at a large weight still gets its margins" {
+  with_nurses(ann => {
+    for year in [2010, 2011] {
+      for employer in 1..=5 {
+        salary = if employer <= 2 { 10_000 } else { 2_000_000 }
+        advertise_many(ann, "perth", year, employer, List.filled(1_000, salary))
+      }
+    }
+
+    edition = path_of(send_draft(ann, 2011))
+    expect figure(ann, edition, "perth").int_at("range.margin") == 995_000
+    found = comparison(ann, edition, "perth")
+    expect found.int_at("change.margin.dollars") == 1_407_143
+    expect found.text_at("change.direction") == "no_clear_change"
+  })
+}

@@ -1,7 +1,7 @@
 // Compares two years' pay over a fixed mix of jobs, as a price index does over a fixed basket.
 import ./groups { Group }
 import ./pay { Salary, is_nearest }
-import ./ranges { Range }
+import ./ranges { Margin, Range }
 
 // A job that has enough employers of its own in both years. A pooled range won't do here, because
 // it moves when the mix of jobs inside its pool does.
@@ -14,6 +14,9 @@ pub data Change {
   base_pay: Salary,         // The base year's salaries, in the base year's mix.
   pay_at_base_mix: Salary,  // This year's salaries, in the base year's mix.
   current_pay: Salary,      // This year's salaries, in this year's mix.
+
+  // How far `from_pay` may be off. Only a change that was drafted before margins has none.
+  margin: Margin? = none,
 }
 
 // What the same jobs pay now, less what they paid then.
@@ -23,6 +26,16 @@ pub fn Change.from_pay(self) -> Int { @pay_at_base_mix - @base_pay }
 pub fn Change.from_mix(self) -> Int { @current_pay - @pay_at_base_mix }
 
 pub fn Change.total(self) -> Int { @current_pay - @base_pay }
+
+pub type Direction = rose | fell | no_clear_change
+
+// Returns none if there's no margin to judge the change by.
+pub fn Change.direction(self) -> Direction? {
+  margin = try @margin
+  if @from_pay() > margin { return :rose }
+  if @from_pay() < -margin { return :fell }
+  :no_clear_change
+}
 
 // Whether each pay is these jobs' weighted average, to the nearest dollar.
 pub spec fn Change.sums_up(self, basket: [BasketJob]) -> Bool {
@@ -68,7 +81,34 @@ pub fn compare(basket: [BasketJob]) -> Change {
       basket.sum(job => job.current.weight * job.current.middle),
       current_weight,
     ),
+    margin: root_over(basket.sum(job => job.squared_margins()), base_weight),
   }
+}
+
+// Both years' margins count at the base year's weight, as their salaries do in `from_pay`. The
+// squares can be too large for an Int.
+fn BasketJob.squared_margins(self) -> i128 {
+  base = i128(@base.weight) * (@base.margin else panic("a new range has a margin"))
+  current = i128(@base.weight) * (@current.margin else panic("a new range has a margin"))
+  base * base + current * current
+}
+
+// The square root of `squares`, divided by `weight` and rounded up. It searches among whole
+// numbers, so nothing is rounded along the way.
+fn root_over(squares: i128, weight: Int) -> Margin {
+  var low = 0, high = 1
+  while not is_enough(high, squares, weight) { high *= 2 }
+  while low < high {
+    margin = low + (high - low) / 2
+    if is_enough(margin, squares, weight) { high = margin } else { low = margin + 1 }
+  }
+
+  low
+}
+
+fn is_enough(margin: Int, squares: i128, weight: Int) -> Bool {
+  root = i128(margin) * weight
+  root * root >= squares
 }
 
 // To the nearest dollar.

@@ -15,6 +15,7 @@ fn flat_range(pay: Salary, weight: Weight) -> Range {
     advertisements: weight,
     cap: weight / 5,
     weight,
+    margin: 0,
   }
 }
 
@@ -45,4 +46,37 @@ test "each average is to the nearest dollar, and a half goes up" {
   change = compare([low, basket_job((60_001, 5), (70_001, 10))])
   expect change.base_pay == 60_000 + extra and change.pay_at_base_mix == 70_000 + extra
   expect change.current_pay == 70_001
+}
+
+fn with_margins(job: BasketJob, base: Margin, current: Margin) -> BasketJob {
+  BasketJob {
+    ..job,
+    base: Range { ..job.base, margin: base },
+    current: Range { ..job.current, margin: current },
+  }
+}
+
+test "both years' margins count at the base year's weight" {
+  nurses = with_margins(basket_job((100_000, 30), (104_000, 10)), 1_000, 2_000)
+  carers = with_margins(basket_job((60_000, 10), (62_000, 500)), 2_000, 0)
+
+  // The squares of 30,000, 60,000 and 20,000 add up to that of 70,000.
+  expect compare([nurses, carers]).margin == 70_000 / 40
+}
+
+test "a margin that's barely over a whole dollar is rounded up" {
+  // The largest margin that older pay allows. A float would lose the square of 1 beside its square.
+  (top, job) = (10_000_000_000, basket_job((60_000, 5_000), (60_000, 5_000)))
+  expect compare([with_margins(job, top, 0)]).margin == top
+  expect compare([with_margins(job, top, 1)]).margin == top + 1
+  expect compare([with_margins(job, 0, 0)]).margin == 0
+}
+
+test "a change is clear only if it's larger than its margin" {
+  directions = [-501, -500, 0, 500, 501].map(rise => {
+    job = basket_job((60_000, 5), (60_000 + rise, 5))
+    compare([with_margins(job, 300, 400)]).direction()?.name else "none"
+  })
+
+  expect directions == ["fell", "no_clear_change", "no_clear_change", "no_clear_change", "rose"]
 }
