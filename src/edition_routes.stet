@@ -48,7 +48,7 @@ fn view(id: Str, edition: Edition, content: Guide) -> EditionView {
     method: content.method,
     drafted_at,
     released_at,
-    ranges: content.ranges.size,
+    ranges: content.passing_ranges(),
     basket_jobs: content.basket.size,
   }
 }
@@ -83,6 +83,10 @@ fn draft(analyst: Analyst, request: Request, new: NewEdition) -> Response {
 
     if content.ranges.is_empty() {
       fail error.conflict("No group has enough employers in that year.", code: "too_few_employers")
+    }
+
+    if content.passing_ranges() == 0 {
+      fail error.conflict("No range has a margin within the limit.", code: "too_uncertain")
     }
 
     id = tx.new_id()

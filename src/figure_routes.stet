@@ -20,7 +20,8 @@ pub fn add_routes(edit router: http.Router<Text>) {
   router.read("GET /editions/:id/figures/:occupation/:region", show)
 }
 
-// `scope` and `range` are both null if the group is too thin however far it's widened.
+// `scope` and `range` are both null if the group is too thin or too uncertain however far it's
+// widened.
 data FigureView { group: NamedGroup, scope: Scope?, range: Range? }
 FigureView is Json { writes_null = true }
 
@@ -40,11 +41,10 @@ fn view(content: Guide, group: Group) -> FigureView {
   }
 
   figure = content.figure(group)
+  lack = if content.ranges.has(group) { scopes.wide_margin } else { "too few employers" }
   FigureView {
     group: scopes.named(content.classification, group),
-    scope: figure.map(
-      found => scopes.describe(content.classification, group, found.scope, "too few employers")
-    ),
+    scope: figure.map(found => scopes.describe(content.classification, group, found.scope, lack)),
     range: figure?.range,
   }
 }

@@ -10,13 +10,17 @@ import ./ranges { Method, Offer, Range, employers_in, is_range_of }
 // One year's offers, by job.
 pub type Jobs = Map<Group, List<Offer>>
 
-// Only the groups that have enough employers are stored. Any other figure is found by widening.
+// Only the groups that have enough employers are stored, however wide their margins are. A figure
+// is found by widening to the first that passes the method's limit.
 pub type Guide {
   pub readonly method: Method,
   pub readonly classification: Classification,
   pub readonly ranges: Map<Group, Range>,
   pub readonly basket: List<BasketJob>,
   pub readonly changes: Map<Group, Change>,
+
+  // How many of the ranges don't pass. It's kept so that listing editions doesn't read them all.
+  wide_ranges: Int = 0,
 }
   claim every _, range in @ranges { range.employers >= @method.min_employers }
   claim every entry in @basket {
@@ -24,6 +28,8 @@ pub type Guide {
   }
 
 pub Guide is store.Row
+
+pub fn Guide.passing_ranges(self) -> Int { @ranges.size - @wide_ranges }
 
 pub spec fn offers_for(jobs: Jobs, job: Group) -> [Offer] { jobs.get(job) else [] }
 
@@ -67,6 +73,7 @@ pub fn draft(method: Method, classification: Classification, base_jobs: Jobs, jo
     is_range_of(result.ranges.get(group), offers_in(classification, jobs, group), method)
   }
 
+  claim result.passing_ranges() == result.ranges.values().count(range => range.passes(method))
   claim is_basket_of(result.basket, method, base_jobs, jobs)
   claim every group: Group {
     is_change_of(result.changes.get(group), classification, result.basket, group)
@@ -74,13 +81,9 @@ pub fn draft(method: Method, classification: Classification, base_jobs: Jobs, jo
 
   basket = basket_of(method, base_jobs, jobs)
   changes = changes_by_group(classification, basket)
-  Guide {
-    method,
-    classification,
-    ranges: ranges_by_group(method, classification, jobs),
-    basket,
-    changes,
-  }
+  found = ranges_by_group(method, classification, jobs)
+  wide_ranges = found.count((_, range) => not range.passes(method))
+  Guide { method, classification, ranges: found, basket, changes, wide_ranges }
 }
 
 fn ranges_by_group(
@@ -190,31 +193,38 @@ fn changes_by_group(classification: Classification, basket: [BasketJob]) -> Map<
 // A range, and the group whose advertisements it describes.
 pub data Figure { scope: Group, range: Range }
 
-// Returns none if the group is too thin however far it's widened.
+// Whether the group has a range of its own that passes.
+pub spec fn Guide.has_figure(self, group: Group) -> Bool {
+  @ranges.get(group) is some(range) and range.passes(@method)
+}
+
+// Returns none if the group is too thin or too uncertain however far it's widened.
 pub fn Guide.figure(self, group: Group) -> Figure? {
   // The range is that of the group that it names, which contains the one that was asked about.
   claim if result is some(figure) {
     @ranges.get(figure.scope) == figure.range
       and @classification.contains(figure.scope, group)
       and figure.range.employers >= @method.min_employers
+      and figure.range.passes(@method)
   }
 
   // It's widened no further than it has to be.
   claim every other, _ in @ranges {
     if result is some(figure) and other != figure.scope and @classification.contains(other, group) {
-      @classification.prefers(group, figure.scope, other)
+      not @has_figure(other) or @classification.prefers(group, figure.scope, other)
     }
   }
 
-  // A group that has its own range is never pooled.
-  claim if @ranges.has(group) { result?.scope == group }
-  claim (result is none) == @classification.widenings(group).all(scope => not @ranges.has(scope))
+  // A group whose own range passes is never pooled.
+  claim if @has_figure(group) { result?.scope == group }
+  claim (result is none) == @classification.widenings(group).all(scope => not @has_figure(scope))
   claim every scope, _ in @ranges {
-    result is not none or not @classification.contains(scope, group)
+    result is not none or not @classification.contains(scope, group) or not @has_figure(scope)
   }
 
   for scope in @classification.widenings(group) {
-    if @ranges.get(scope) is some(range) { return Figure { scope, range } }
+    range = @ranges.get(scope) else continue
+    if range.passes(@method) { return Figure { scope, range } }
   }
 
   none

@@ -1,4 +1,5 @@
 import ./hierarchy { Hierarchy, Node }
+import ./ranges { Percent }
 
 fn tree(nodes: [(Str, Str?)]) -> Hierarchy {
   var found = Map<Text, Node>()
@@ -94,12 +95,14 @@ fn Ad.is_in(self, occupation: Occupation, region: Region) -> Bool {
 }
 
 // The quartiles themselves have a model in ranges.tests. This one is of what goes into them.
-fn model_figure(ads: [Ad], occupation: Occupation, region: Region) -> Figure? {
+fn model_figure(ads: [Ad], occupation: Occupation, region: Region, limit: Percent?) -> Figure? {
   for wider_occupation in occupations_above(occupation) {
     for wider_region in regions_above(region) {
       inside = ads.filter(ad => ad.is_in(wider_occupation, wider_region))
       if Set.of(inside.map(ad => ad.employer)).size < 3 { continue }
       range = ranges.range_of(inside.map(ad => ad.offer()), three) else panic("there are enough")
+      margin = range.margin else panic("it's new")
+      if limit is some(percent) and margin > range.middle * percent / 100 { continue }
       return Figure { scope: group(wider_occupation, wider_region), range }
     }
   }
@@ -108,12 +111,18 @@ fn model_figure(ads: [Ad], occupation: Occupation, region: Region) -> Figure? {
 }
 
 test "every figure agrees with a plain model" (ads: List<Ad>) {
-  guide = guide_of(ads)
+  limit: Percent? = each(none, 2, 6, 10)
+  guide = draft(Method { ..three, max_margin_percent: limit }, board(), Map(), jobs_of(ads))
+  var own_figures = 0
   for occupation in Occupation.all {
     for region in Region.all {
-      expect guide.figure(group(occupation, region)) == model_figure(ads, occupation, region)
+      expected = model_figure(ads, occupation, region, limit)
+      expect guide.figure(group(occupation, region)) == expected
+      if expected?.scope == group(occupation, region) { own_figures += 1 }
     }
   }
+
+  expect guide.passing_ranges() == own_figures
 }
 
 fn compared(base_ads: [Ad], ads: [Ad], asked: Group) -> Comparison? {

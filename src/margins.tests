@@ -28,12 +28,12 @@ fn with_nurses(scene: fn(TestClient)) {
   with_server(() => {
     ann = hire("ann", "analyst")
     _ = ann.post("/hierarchies/occupations", `{"nodes":[{"code":"nurse","name":"Nurses"}]}`)
-    regions = [
+    nodes = [
       `{"code":"wa","name":"WA"}`,
       `{"code":"perth","name":"Perth","parent":"wa"}`,
       `{"code":"outback","name":"Outback","parent":"wa"}`,
     ]
-    _ = ann.post("/hierarchies/regions", "\{\"nodes\":[{regions.join(",")}]}")
+    _ = ann.post("/hierarchies/regions", "\{\"nodes\":[{nodes.join(",")}]}")
     employers = List.filled_by(25, at => "e{at + 1}")
     _ = define(ann, "employers", employers.map(code => code[..]))
 
@@ -143,5 +143,75 @@ test "the widest pay at a large weight still gets its margins" {
     found = comparison(ann, edition, "perth")
     expect found.int_at("change.margin.dollars") == 1_407_143
     expect found.text_at("change.direction") == "no_clear_change"
+  })
+}
+
+fn limited(ann: TestClient, method: Str) -> Text { path_of(send_draft(ann, 2026, method)) }
+
+const regions = ["outback", "perth", "wa"]
+
+fn all_comparisons(ann: TestClient, edition: Str) -> List<Text> {
+  regions.map(region => comparison(ann, edition, region).body)
+}
+
+const too_wide = "Describes Nurses in WA, as Nurses in Outback has too wide a margin."
+
+test "a figure whose margin is over the limit is pooled, and one that's just at it isn't" {
+  with_nurses(ann => {
+    usual = drafted(ann)
+    at_limit = limited(ann, `{"max_margin_percent":25}`)
+    expect ann.get("{at_limit}/figures").body == ann.get("{usual}/figures").body
+    expect ann.get(at_limit).int_at("ranges") == 3
+
+    over = limited(ann, `{"max_margin_percent":24}`)
+    expect ann.get(over).json_at("method")
+      == `{"min_employers":5,"max_share_percent":20,"max_margin_percent":24}`
+    expect ann.get(over).int_at("ranges") == 2
+    outback = figure(ann, over, "outback")
+    expect outback.json_at("range") == figure(ann, usual, "wa").json_at("range")
+    expect outback.json_at("scope.pooled") == "true"
+    expect outback.text_at("scope.statement") == too_wide
+
+    expect ann.get("{over}/basket").body == ann.get("{usual}/basket").body
+    expect all_comparisons(ann, over) == all_comparisons(ann, usual)
+    expect comparison(ann, over, "outback").int_at("change.advertisements_in_scope") == 5
+  })
+}
+
+test "a group has no figure if no wider one passes, and still has its comparison" {
+  with_nurses(ann => {
+    (usual, edition) = (drafted(ann), limited(ann, `{"max_margin_percent":3}`))
+    expect figure(ann, edition, "perth").body == figure(ann, usual, "perth").body
+    for region in ["wa", "outback"] {
+      expect figure(ann, edition, region).body.ends_with(`"scope":null,"range":null}`)
+    }
+
+    expect all_comparisons(ann, edition) == all_comparisons(ann, usual)
+  })
+}
+
+test "a draft in which no range passes is refused" {
+  with_nurses(ann => {
+    for (year, code) in [(2026, "too_uncertain"), (2019, "too_few_employers")] {
+      refused = send_draft(ann, year, `{"max_margin_percent":2}`)
+      expect refused.status() == 409 and refused.text_at("error") == code
+    }
+
+    expect ann.get("/editions").int_at("items.size") == 0
+  })
+}
+
+test "a limit is a whole number from 1 to 100, or null for none" {
+  with_nurses(ann => {
+    name = "max_margin_percent"
+    for value in ["0", "101", "2.5", "-1", `"5"`, "true"] {
+      refused = send_draft(ann, 2026, "\{\"{name}\":{value}}")
+      expect refused.status() == 400 and refused.text_at("field") == "method.{name}"
+    }
+
+    expect send_draft(ann, 2026, "\{\"{name}\":100}").int_at("method.{name}") == 100
+    unlimited = send_draft(ann, 2026, "\{\"{name}\":null}")
+    expect unlimited.json_at("method") == `{"min_employers":5,"max_share_percent":20}`
+    expect unlimited.int_at("ranges") == 3
   })
 }

@@ -13,7 +13,11 @@ pub type Percent = Int where 1 <= it <= 100
 pub type Margin = Int where it >= 0
 
 // Without the `where`, a group could have enough employers and yet no way to share out its weight.
-pub data Method is Json { min_employers: EmployerCount = 5, max_share_percent: Percent = 20 }
+pub data Method is Json {
+  min_employers: EmployerCount = 5,
+  max_share_percent: Percent = 20,
+  max_margin_percent: Percent? = none,
+}
   where min_employers * max_share_percent >= 100,
     "needs min_employers times max_share_percent to be at least 100"
 
@@ -40,6 +44,17 @@ pub data Range is Json {
   // How far the middle may be off. Only a range that was drafted before margins has none.
   margin: Margin? = none,
 } where lower <= middle <= upper, weight >= 1
+
+// Whether it may be given as a figure. A job stays in the basket either way.
+pub fn Range.passes(self, method: Method) -> Bool {
+  is_within_limit(@margin, @middle, method.max_margin_percent)
+}
+
+// Whether there's no limit, or the margin is at most that percentage of the pay.
+pub fn is_within_limit(margin: Margin?, pay: Salary, limit: Percent?) -> Bool {
+  percent = limit else return true
+  margin is some(dollars) and i128(dollars) * 100 <= percent * pay
+}
 
 // All that's promised of a range, given the offers that it stands for.
 pub spec fn Range.describes(self, offers: [Offer], method: Method) -> Bool {

@@ -142,3 +142,9 @@ test "one employer can't drag a figure outside of what the others offer" (
   (lower, _, upper) = figures(others + [outlier]) else return
   expect 101 <= lower and upper <= 112
 }
+
+test "a margin is compared with its limit to the dollar" {
+  expect is_within_limit(25_000, 100_000, 25) and not is_within_limit(25_001, 100_000, 25)
+  expect not is_within_limit(25_000, 99_999, 25)
+  expect is_within_limit(0, 1, 1) and is_within_limit(995_000, 10_000, none)
+}

@@ -41,6 +41,9 @@ pub spec fn Scope.names_its_group(self, classification: Classification) -> Bool 
     and @statement.starts_with("Describes " + @occupation.name + " in " + @region.name)
 }
 
+// What a group has if it was passed over for its margin.
+pub const wide_margin = "too wide a margin"
+
 // `lack` is what the group that was asked about has, if it had to be widened.
 pub fn describe(classification: Classification, asked: Group, used: Group, lack: Str) -> Scope {
   claim result.group() == used and result.names_its_group(classification)
