@@ -84,8 +84,7 @@ fn change_view(content: Guide, comparison: Comparison) -> ChangeView {
   }
 }
 
-// `scope` and `change` are both null if there's nothing to compare however far the group is
-// widened.
+// `scope` and `change` are both null if no comparison passes however far the group is widened.
 data ComparisonView {
   group: NamedGroup,
   base_year: Int,
@@ -96,7 +95,7 @@ data ComparisonView {
 
 ComparisonView is Json { writes_null = true }
 
-const lack = "no job with enough employers in both years"
+const no_job = "no job with enough employers in both years"
 
 fn view(edition: Edition, content: Guide, group: Group) -> ComparisonView {
   claim (result.change is none) == (content.comparison(group) is none)
@@ -116,6 +115,7 @@ fn view(edition: Edition, content: Guide, group: Group) -> ComparisonView {
   }
 
   comparison = content.comparison(group)
+  lack = if content.changes.has(group) { scopes.wide_margin } else { no_job }
   ComparisonView {
     group: scopes.named(content.classification, group),
     base_year: edition.base_year,

@@ -11,7 +11,7 @@ import ./ranges { Method, Offer, Range, employers_in, is_range_of }
 pub type Jobs = Map<Group, List<Offer>>
 
 // Only the groups that have enough employers are stored, however wide their margins are. A figure
-// is found by widening to the first that passes the method's limit.
+// or a comparison is found by widening to the first that passes the method's limit.
 pub type Guide {
   pub readonly method: Method,
   pub readonly classification: Classification,
@@ -233,26 +233,33 @@ pub fn Guide.figure(self, group: Group) -> Figure? {
 // A change since the base year, and the group whose jobs it describes.
 pub data Comparison { scope: Group, change: Change }
 
-// Returns none if the group has no job in the basket however far it's widened.
+// Whether the group has a change of its own that passes.
+pub spec fn Guide.has_comparison(self, group: Group) -> Bool {
+  @changes.get(group) is some(change) and change.passes(@method)
+}
+
+// Returns none if the group has no change that passes however far it's widened.
 pub fn Guide.comparison(self, group: Group) -> Comparison? {
   claim if result is some(comparison) {
     @changes.get(comparison.scope) == comparison.change
       and @classification.contains(comparison.scope, group)
+      and comparison.change.passes(@method)
   }
 
   claim every other, _ in @changes {
     if result is some(found) and other != found.scope and @classification.contains(other, group) {
-      @classification.prefers(group, found.scope, other)
+      not @has_comparison(other) or @classification.prefers(group, found.scope, other)
     }
   }
 
-  claim if @changes.has(group) { result?.scope == group }
+  claim if @has_comparison(group) { result?.scope == group }
   claim every scope, _ in @changes {
-    result is not none or not @classification.contains(scope, group)
+    result is not none or not @classification.contains(scope, group) or not @has_comparison(scope)
   }
 
   for scope in @classification.widenings(group) {
-    if @changes.get(scope) is some(change) { return Comparison { scope, change } }
+    change = @changes.get(scope) else continue
+    if change.passes(@method) { return Comparison { scope, change } }
   }
 
   none

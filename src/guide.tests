@@ -1,3 +1,4 @@
+import random
 import ./hierarchy { Hierarchy, Node }
 import ./ranges { Percent }
 
@@ -183,5 +184,32 @@ test "whichever jobs are advertised, the change in pay is the rise that they all
   (base_ads, ads) = (at_fixed_pay(before, 0), at_fixed_pay(after, rise))
   for _, change in draft(three, board(), jobs_of(base_ads), jobs_of(ads)).changes {
     expect change.from_pay() == rise * 1_000
+  }
+}
+
+test "a comparison is of the first wider group whose margin is within the limit" (seed: u64) {
+  var rng = random.new(seed)
+  ads = List.filled_by(160, _ => Ad {
+    occupation: Occupation.all[rng.below(4)],
+    region: Region.all[rng.below(5)],
+    employer: rng.below(6),
+    thousands: 50 + rng.below(11),
+  })
+
+  (base_jobs, jobs, limit) = (jobs_of(ads[..80]), jobs_of(ads[80..]), 3 + rng.below(8))
+  changes = draft(three, board(), base_jobs, jobs).changes
+  guide = draft(Method { ..three, max_change_margin_percent: limit }, board(), base_jobs, jobs)
+  for occupation in Occupation.all {
+    for region in Region.all {
+      scopes = occupations_above(occupation)
+        .flat_map(wider => regions_above(region).map(place => group(wider, place)))
+      passing = scopes.filter_map(scope => {
+        change = try changes.get(scope)
+        if (try change.margin) > change.base_pay * limit / 100 { return none }
+        Comparison { scope, change }
+      })
+
+      expect guide.comparison(group(occupation, region)) == passing.first()
+    }
   }
 }

@@ -1,6 +1,6 @@
 // Tests of margins and their limits, through the routes that draft and read an edition.
 import json
-import server/scenarios { Reply, TestClient }
+import server/scenarios { Reply, TestClient, anonymous, power_loss, start }
 import ./scenes { Ad, define, drafted, hire, load, with_server }
 
 with scenarios
@@ -203,7 +203,7 @@ test "a draft in which no range passes is refused" {
 
 test "a limit is a whole number from 1 to 100, or null for none" {
   with_nurses(ann => {
-    name = "max_margin_percent"
+    name = each("max_margin_percent", "max_change_margin_percent")
     for value in ["0", "101", "2.5", "-1", `"5"`, "true"] {
       refused = send_draft(ann, 2026, "\{\"{name}\":{value}}")
       expect refused.status() == 400 and refused.text_at("field") == "method.{name}"
@@ -213,5 +213,65 @@ test "a limit is a whole number from 1 to 100, or null for none" {
     unlimited = send_draft(ann, 2026, "\{\"{name}\":null}")
     expect unlimited.json_at("method") == `{"min_employers":5,"max_share_percent":20}`
     expect unlimited.int_at("ranges") == 3
+  })
+}
+
+test "each limit passes over only its own kind of number" {
+  with_nurses(ann => {
+    (figure_limit, change_limit, figure_from, change_from) =
+      each((25, 30, "outback", "outback"), (24, 30, "wa", "outback"), (25, 29, "outback", "wa"))
+    limits = json.object()
+      .put("max_margin_percent", figure_limit)
+      .put("max_change_margin_percent", change_limit)
+      .finish()
+    (usual, edition) = (drafted(ann), limited(ann, limits))
+    expect ann.get(edition).json_at("method")
+      == `{"min_employers":5,"max_share_percent":20,` + limits.trim_prefix("\{")
+    expect ann.get(edition).int_at("ranges") == if figure_from == "wa" { 2 } else { 3 }
+    expect ann.get("{edition}/basket").body == ann.get("{usual}/basket").body
+
+    (shown, compared) = (figure(ann, edition, "outback"), comparison(ann, edition, "outback"))
+    expect shown.json_at("range") == figure(ann, usual, figure_from).json_at("range")
+    expect compared.json_at("change") == comparison(ann, usual, change_from).json_at("change")
+    for (found, source) in [(shown, figure_from), (compared, change_from)] {
+      expect found.text_at("scope.region.code") == source
+      expect found.json_at("scope.pooled") == "{source == "wa"}"
+      expect found.text_at("scope.statement")
+        == if source == "wa" { too_wide } else { "Describes Nurses in Outback." }
+    }
+  })
+}
+
+test "a draft in which no comparison passes is accepted" {
+  with_nurses(ann => {
+    draft = send_draft(ann, 2026, `{"max_change_margin_percent":4}`)
+    expect draft.status() == 201
+    edition = path_of(draft)
+    expect ann.get("{edition}/figures").body == ann.get("{drafted(ann)}/figures").body
+    expect all_comparisons(ann, edition).all(body => body.ends_with(`"scope":null,"change":null}`))
+  })
+}
+
+test "a thin group keeps its reason when a wider one is passed over for its margin" {
+  with_nurses(ann => {
+    expect define(ann, "regions", ["mine < outback"]).status() == 200
+    edition = limited(ann, `{"max_margin_percent":24,"max_change_margin_percent":29}`)
+    expect figure(ann, edition, "mine").text_at("scope.statement")
+      == "Describes Nurses in WA, as Nurses in MINE has too few employers."
+    expect comparison(ann, edition, "mine").text_at("scope.statement")
+      == "Describes Nurses in WA, as Nurses in MINE has no job with enough employers in both years."
+  })
+}
+
+test "a released edition keeps its margins and limits after a power failure" {
+  with_nurses(ann => {
+    edition = limited(ann, `{"max_margin_percent":24,"max_change_margin_percent":29}`)
+    expect hire("eve", "editor").post("{edition}/release", "").status() == 200
+    paths = ["", "/figures", "/basket", "/comparisons/nurse/outback"].map(end => edition + end)
+    released = paths.map(path => ann.get(path).body)
+
+    power_loss()
+    start([])
+    expect paths.map(path => anonymous().get(path).body) == released
   })
 }

@@ -1,7 +1,7 @@
 // Compares two years' pay over a fixed mix of jobs, as a price index does over a fixed basket.
 import ./groups { Group }
 import ./pay { Salary, is_nearest }
-import ./ranges { Margin, Range }
+import ./ranges { Margin, Method, Range, is_within_limit }
 
 // A job that has enough employers of its own in both years. A pooled range won't do here, because
 // it moves when the mix of jobs inside its pool does.
@@ -26,6 +26,11 @@ pub fn Change.from_pay(self) -> Int { @pay_at_base_mix - @base_pay }
 pub fn Change.from_mix(self) -> Int { @current_pay - @pay_at_base_mix }
 
 pub fn Change.total(self) -> Int { @current_pay - @base_pay }
+
+// Whether it may be given as a comparison.
+pub fn Change.passes(self, method: Method) -> Bool {
+  is_within_limit(@margin, @base_pay, method.max_change_margin_percent)
+}
 
 pub type Direction = rose | fell | no_clear_change
 

@@ -17,6 +17,7 @@ pub data Method is Json {
   min_employers: EmployerCount = 5,
   max_share_percent: Percent = 20,
   max_margin_percent: Percent? = none,
+  max_change_margin_percent: Percent? = none,
 }
   where min_employers * max_share_percent >= 100,
     "needs min_employers times max_share_percent to be at least 100"
