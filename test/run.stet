@@ -90,6 +90,20 @@ fn timed<T, E>(step: Str, work: fn() -> T fails E) -> T fails E {
   outcome
 }
 
+// Only groups of several occupations have a margin here, and some of those are over the limit.
+fn check_limits(api: web.Client, unlimited_ranges: Int) {
+  method = json.object().put("max_margin_percent", 1).put("max_change_margin_percent", 1)
+  body = json.object().put("title", "Guide").put("year", 2026).object("method", method).finish()
+  draft = timed("draft with limits", () => api.post_json<json.Tree>("/editions", body))
+  if draft.at("ranges").int() >= unlimited_ranges { panic("no range was passed over") }
+
+  page = api.get_json<json.Tree>("/editions/{draft.at("id").text()}/figures?limit=1000&region=0")
+  for figure in page.at("items").items() {
+    margin = figure.at("range").at("margin").opt_int() else continue
+    if margin * 100 > figure.at("range").at("middle").int() { panic("a margin is over the limit") }
+  }
+}
+
 fn main() {
   url = settings.url("URL") else panic("URL isn't set")
   public = web.Client { site: web.site(url), timeout: 5m }
@@ -119,6 +133,9 @@ fn main() {
   if whole.at("advertisements_in_scope").int() != batch_size * batches_per_year {
     panic("the widest group doesn't have every advertisement")
   }
+
+  if whole.at("direction").text() != "rose" { panic("a rise in every job isn't clear") }
+  check_limits(api, draft.at("ranges").int())
 
   page: Url = "/editions/{id}/figures?limit=1000&from=40000"
   released = timed("largest page", () => public.get_json<json.Tree>(page))
