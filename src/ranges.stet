@@ -71,9 +71,11 @@ pub spec fn Range.describes(self, offers: [Offer], method: Method) -> Bool {
     and (employers_in(offers).all(employer => count_from(offers, employer) <= @cap)
       or (@cap + 1) * 100 > method.max_share_percent * weight_of(offers, @cap + 1))
     // The figures are the quartiles under those weights.
-    and is_quartile(offers, @cap, 25, @lower)
-    and is_quartile(offers, @cap, 50, @middle)
-    and is_quartile(offers, @cap, 75, @upper)
+    and is_quantile(offers, @cap, 25, @lower)
+    and is_quantile(offers, @cap, 50, @middle)
+    and is_quantile(offers, @cap, 75, @upper)
+    and @margin is some(margin)
+    and is_margin_of(offers, @cap, margin)
 }
 
 // In a new draft, no employer outweighs the others together, and there are at least two others.
@@ -116,9 +118,42 @@ spec fn parts_paying(offers: [Offer], cap: Int, salary: Int) -> Int {
 }
 
 // Whether it's the lowest salary that has at least `percent` of the weight at or below it.
-spec fn is_quartile(offers: [Offer], cap: Int, percent: Int, salary: Int) -> Bool {
+spec fn is_quantile(offers: [Offer], cap: Int, percent: Int, salary: Int) -> Bool {
   needed = weight_of(offers, cap) * percent * parts()
   parts_paying(offers, cap, salary - 1) * 100 < needed <= parts_paying(offers, cap, salary) * 100
+}
+
+// Whether it's half the gap, rounded up, between the salaries that are `spread` percent of the
+// weight below and above the middle.
+spec fn is_margin_of(offers: [Offer], cap: Int, margin: Int) -> Bool {
+  opaque
+
+  any spread: Int, low: Int, high: Int {
+    are_margin_ends(offers, cap, spread, low, high) and 0 <= 2 * margin - (high - low) <= 1
+  }
+}
+
+spec fn are_margin_ends(offers: [Offer], cap: Int, spread: Int, low: Int, high: Int) -> Bool {
+  opaque
+
+  is_spread(spread, employers_in(offers).size)
+    and is_quantile(offers, cap, 50 + spread, high)
+    and if spread == 50 {
+      is_lowest(offers, low)
+    } else {
+      is_quantile(offers, cap, 50 - spread, low)
+    }
+}
+
+// Whether it's 100 over the square root of the count, rounded up, or 50 if that's less.
+spec fn is_spread(spread: Int, count: Int) -> Bool {
+  1 <= spread <= 50
+    and (spread - 1) * (spread - 1) * count < 10_000
+    and (spread == 50 or spread * spread * count >= 10_000)
+}
+
+spec fn is_lowest(offers: [Offer], salary: Int) -> Bool {
+  offers.any(offer => offer.salary == salary) and offers.all(offer => offer.salary >= salary)
 }
 
 // Returns none if the offers come from too few employers.
@@ -152,6 +187,7 @@ pub fn range_of(offers: [Offer], method: Method) -> Range? {
   proof same_percentile(offers, employers, cap, 25, lower)   // The lower quartile.
   proof same_percentile(offers, employers, cap, 50, middle)  // The median.
   proof same_percentile(offers, employers, cap, 75, upper)   // The upper quartile.
+  proof same_margin(offers, employers, cap, spread, low, high)
 
   Range {
     lower,
@@ -170,7 +206,11 @@ type Spread = Int where 1 <= it <= 50
 // How many percent of the weight a margin takes in, on each side of the middle. It's 100 over the
 // square root of the count, rounded up. Comparing squares keeps that exact.
 fn spread_for(employers: Size) -> Spread {
+  claim is_spread(result, employers)
+
   for spread in 1..50 {
+    invariant (spread - 1) * (spread - 1) * employers < 100 * 100
+
     if spread * spread * employers >= 100 * 100 { return spread }
   }
 

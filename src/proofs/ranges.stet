@@ -108,10 +108,33 @@ proof fn same_percentile(
   salary: Int,
 ) {
   require is_split(offers, employers), is_percentile(employers, cap, percent, salary)
-  claim is_quartile(offers, cap, percent, salary)
+  claim is_quantile(offers, cap, percent, salary)
 
   same_weight(offers, employers, cap)
   same_parts(offers, employers, cap, salary)
+}
+
+proof fn same_margin(
+  offers: [Offer],
+  employers: [List<Offer>],
+  cap: Int,
+  spread: Int,
+  low: Salary,
+  high: Salary,
+) {
+  require is_split(offers, employers), is_spread(spread, employers_in(offers).size)
+  require is_percentile(employers, cap, 50 + spread, high)
+  require if spread == 50 {
+    is_lowest(offers, low)
+  } else {
+    is_percentile(employers, cap, 50 - spread, low)
+  }
+
+  claim is_margin_of(offers, cap, (high - low).ceil_div(2))
+
+  same_percentile(offers, employers, cap, 50 + spread, high)
+  if spread < 50 { same_percentile(offers, employers, cap, 50 - spread, low) }
+  prove are_margin_ends(offers, cap, spread, low, high)
 }
 
 // The order of the offers makes no difference to a range.
@@ -127,6 +150,22 @@ pub proof fn order_is_ignored(a: [Offer], b: [Offer], range: Range, method: Meth
   same_totals(a, b, range.cap, range.middle - 1)
   same_totals(a, b, range.cap, range.upper)
   same_totals(a, b, range.cap, range.upper - 1)
+  if range.margin is some(margin) { margin_ignores_order(a, b, range.cap, margin) }
+}
+
+proof fn margin_ignores_order(a: [Offer], b: [Offer], cap: Int, margin: Int) {
+  require is_permutation(a, b)
+  claim is_margin_of(a, cap, margin) == is_margin_of(b, cap, margin)
+
+  prove every spread: Int, low: Int, high: Int {
+    are_margin_ends(a, cap, spread, low, high) == are_margin_ends(b, cap, spread, low, high)
+  } by {
+    same_employers(a, b)
+    same_totals(a, b, cap, low)
+    same_totals(a, b, cap, low - 1)
+    same_totals(a, b, cap, high)
+    same_totals(a, b, cap, high - 1)
+  }
 }
 
 pub proof fn same_employers(a: [Offer], b: [Offer]) {
