@@ -64,6 +64,14 @@ spec fn ChangeView.states(self, change: Change) -> Bool {
     and @from_mix.states(@current_pay - @pay_at_base_mix, @base_pay)
     and @total.states(@current_pay - @base_pay, @base_pay)
     and (@jobs, @advertisements_compared) == (change.jobs, change.advertisements)
+    and @margin?.dollars == change.margin
+    and match @margin {
+      some(margin) => margin.states(margin.dollars, @base_pay)
+        and @direction is not none
+        and (@direction == :rose) == (@from_pay.dollars > margin.dollars)
+        and (@direction == :fell) == (@from_pay.dollars < -margin.dollars)
+      none => @direction is none
+    }
 }
 
 fn change_view(content: Guide, comparison: Comparison) -> ChangeView {

@@ -62,11 +62,44 @@ pub spec fn Change.sums_up(self, basket: [BasketJob]) -> Bool {
     )
 }
 
+// Whether it's the margin that these jobs' margins come to.
+pub spec fn is_margin_of(basket: [BasketJob], found: Margin?) -> Bool {
+  opaque
+
+  basket.all(job => has_margins(job))
+    and found is some(margin)
+    and is_root_over(margin, basket.sum(job => squares_of(job)), basket.sum(job => job.base.weight))
+}
+
+spec fn has_margins(job: BasketJob) -> Bool {
+  job.base.margin is not none and job.current.margin is not none
+}
+
+// The squares of both years' margins, each of which is first multiplied by the base year's weight.
+spec fn squares_of(job: BasketJob) -> Int {
+  opaque
+
+  claim result >= 0
+
+  square((job.base.margin else 0) * job.base.weight)
+    + square((job.current.margin else 0) * job.base.weight)
+}
+
+spec fn square(n: Int) -> Int { n * n }
+
+// Whether it's the square root of `squares`, divided by `weight` and then rounded up.
+spec fn is_root_over(margin: Int, squares: Int, weight: Int) -> Bool {
+  opaque
+
+  square(margin * weight) >= squares and (margin == 0 or square((margin - 1) * weight) < squares)
+}
+
 // A job's part in a mix is its weight after the cap, so that an employer who floods the board with
 // one job can't take over the mix.
 pub fn compare(basket: [BasketJob]) -> Change {
   require not basket.is_empty()
   claim result.sums_up(basket)
+  claim is_margin_of(basket, result.margin)
 
   // However the mix has moved, pay changes only if some job's pay does, and in that direction.
   claim if basket.all(job => job.current.middle >= job.base.middle) { result.from_pay() >= 0 }
@@ -86,24 +119,38 @@ pub fn compare(basket: [BasketJob]) -> Change {
       basket.sum(job => job.current.weight * job.current.middle),
       current_weight,
     ),
-    margin: root_over(basket.sum(job => job.squared_margins()), base_weight),
+    margin: margin_of(basket),
   }
 }
 
-// Both years' margins count at the base year's weight, as their salaries do in `from_pay`. The
-// squares can be too large for an Int.
-fn BasketJob.squared_margins(self) -> i128 {
-  base = i128(@base.weight) * (@base.margin else panic("a new range has a margin"))
-  current = i128(@base.weight) * (@current.margin else panic("a new range has a margin"))
-  base * base + current * current
+// Both years' margins count at the base year's weight, as their salaries do in `from_pay`.
+fn margin_of(basket: [BasketJob]) -> Margin {
+  claim is_margin_of(basket, result)
+
+  var squares: i128 = 0  // These can be too large for an Int.
+  for at, job in basket {
+    invariant squares == basket[..at].sum(done => squares_of(done))
+    invariant basket[..at].all(done => has_margins(done))
+
+    base = i128(job.base.weight) * (job.base.margin else panic("a new range has a margin"))
+    current = i128(job.base.weight) * (job.current.margin else panic("a new range has a margin"))
+    squares += base * base + current * current
+  }
+
+  root_over(squares, basket.sum(job => job.base.weight))
 }
 
 // The square root of `squares`, divided by `weight` and rounded up. It searches among whole
 // numbers, so nothing is rounded along the way.
 fn root_over(squares: i128, weight: Int) -> Margin {
+  claim is_root_over(result, squares, weight)
+
   var low = 0, high = 1
   while not is_enough(high, squares, weight) { high *= 2 }
   while low < high {
+    invariant 0 <= low <= high and square(high * weight) >= squares
+    invariant low == 0 or square((low - 1) * weight) < squares
+
     margin = low + (high - low) / 2
     if is_enough(margin, squares, weight) { high = margin } else { low = margin + 1 }
   }
@@ -126,4 +173,32 @@ pub proof fn pay_and_mix_are_apart(change: Change, basket: [BasketJob]) {
   claim if basket.all(job => job.current.middle >= job.base.middle) { change.from_pay() >= 0 }
   claim if basket.all(job => job.current.middle <= job.base.middle) { change.from_pay() <= 0 }
   claim if basket.all(job => job.current.weight == job.base.weight) { change.from_mix() == 0 }
+}
+
+// Rounding never makes a change look clear. If pay is said to have risen or fallen, then the jobs'
+// unrounded change at the base year's mix goes that way, and is larger than the unrounded margin.
+pub proof fn clear_changes_are_real(change: Change, basket: [BasketJob]) {
+  require not basket.is_empty(), change.sums_up(basket), is_margin_of(basket, change.margin)
+
+  spec rise = basket.sum(job => job.base.weight * job.current.middle)
+    - basket.sum(job => job.base.weight * job.base.middle)
+  spec squares = basket.sum(job => squares_of(job))
+  claim if change.direction() == :rose { rise > 0 and square(rise) > squares }
+  claim if change.direction() == :fell { rise < 0 and square(rise) > squares }
+
+  margin = change.margin else return
+  weight = basket.sum(job => job.base.weight)
+  prove weight >= 1
+  prove squares <= square(margin * weight)
+  prove -weight < rise - change.from_pay() * weight < weight
+  outweighs(rise, change.from_pay(), margin, weight)
+}
+
+proof fn outweighs(rise: Int, rounded: Int, margin: Int, weight: Int) {
+  require weight >= 1, margin >= 0, -weight < rise - rounded * weight < weight
+  claim if rounded > margin { rise > 0 and square(rise) > square(margin * weight) }
+  claim if rounded < -margin { rise < 0 and square(rise) > square(margin * weight) }
+
+  prove if rounded > margin { rise > margin * weight }
+  prove if rounded < -margin { -rise > margin * weight }
 }
