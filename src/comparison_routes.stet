@@ -122,6 +122,12 @@ fn view(edition: Edition, content: Guide, group: Group) -> ComparisonView {
       and content.ranges.get(scope.group())?.advertisements == shown.advertisements_in_scope
   }
 
+  // No change is sent with a margin that's over its edition's limit.
+  claim if result.change is some(shown)
+      and content.method.max_change_margin_percent is some(limit) {
+    shown.margin is some(margin) and margin.dollars * 100 <= limit * shown.base_pay
+  }
+
   comparison = content.comparison(group)
   lack = if content.changes.has(group) { scopes.wide_margin } else { no_job }
   ComparisonView {

@@ -40,10 +40,12 @@ pub fn draft(state: State, base_year: Int, year: Int, method: Method) -> Guide {
   }
 
   // Every range's figures are the quartiles of those advertisements, with the weight capped by
-  // owner.
+  // owner, and its margin is found under the same weights.
   claim any numbers: Map<Text, Int> {
     is_by_owner(numbers, state) and has_quartiles(result, state, base_year, year, numbers)
   }
+
+  claim result.passing_ranges() == result.ranges.values().count(range => range.passes(method))
 
   // A group's change sums up the jobs of the basket that are in it.
   claim every group: Group {

@@ -40,6 +40,11 @@ fn view(content: Guide, group: Group) -> FigureView {
       and range.lower <= range.middle <= range.upper
   }
 
+  // No figure is sent with a margin that's over its edition's limit.
+  claim if result.range is some(range) and content.method.max_margin_percent is some(limit) {
+    range.margin is some(margin) and margin * 100 <= limit * range.middle
+  }
+
   figure = content.figure(group)
   lack = if content.ranges.has(group) { scopes.wide_margin } else { "too few employers" }
   FigureView {

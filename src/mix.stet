@@ -29,6 +29,11 @@ pub fn Change.total(self) -> Int { @current_pay - @base_pay }
 
 // Whether it may be given as a comparison.
 pub fn Change.passes(self, method: Method) -> Bool {
+  claim result == match method.max_change_margin_percent {
+    some(limit) => @margin is some(margin) and margin * 100 <= limit * @base_pay
+    none => true
+  }
+
   is_within_limit(@margin, @base_pay, method.max_change_margin_percent)
 }
 

@@ -48,6 +48,11 @@ pub data Range is Json {
 
 // Whether it may be given as a figure. A job stays in the basket either way.
 pub fn Range.passes(self, method: Method) -> Bool {
+  claim result == match method.max_margin_percent {
+    some(limit) => @margin is some(margin) and margin * 100 <= limit * @middle
+    none => true
+  }
+
   is_within_limit(@margin, @middle, method.max_margin_percent)
 }
 
