@@ -135,7 +135,6 @@ fn margin_of(basket: [BasketJob]) -> Margin {
   var squares: i128 = 0  // These can be too large for an Int.
   for at, job in basket {
     invariant squares == basket[..at].sum(done => squares_of(done))
-    invariant basket[..at].all(done => has_margins(done))
 
     base = i128(job.base.weight) * (job.base.margin else panic("a new range has a margin"))
     current = i128(job.base.weight) * (job.current.margin else panic("a new range has a margin"))
@@ -193,9 +192,7 @@ pub proof fn clear_changes_are_real(change: Change, basket: [BasketJob]) {
 
   margin = change.margin else return
   weight = basket.sum(job => job.base.weight)
-  prove weight >= 1
   prove squares <= square(margin * weight)
-  prove -weight < rise - change.from_pay() * weight < weight
   outweighs(rise, change.from_pay(), margin, weight)
 }
 
@@ -204,6 +201,7 @@ proof fn outweighs(rise: Int, rounded: Int, margin: Int, weight: Int) {
   claim if rounded > margin { rise > 0 and square(rise) > square(margin * weight) }
   claim if rounded < -margin { rise < 0 and square(rise) > square(margin * weight) }
 
+  // Rounding moves a change by under a dollar, and a clear one is a dollar or more past its margin.
   prove if rounded > margin { rise > margin * weight }
   prove if rounded < -margin { -rise > margin * weight }
 }

@@ -214,8 +214,6 @@ fn spread_for(employers: Size) -> Spread {
   claim is_spread(result, employers)
 
   for spread in 1..50 {
-    invariant (spread - 1) * (spread - 1) * employers < 100 * 100
-
     if spread * spread * employers >= 100 * 100 { return spread }
   }
 

@@ -132,6 +132,7 @@ proof fn same_margin(
 
   claim is_margin_of(offers, cap, (high - low).ceil_div(2))
 
+  // Each end is a percentile, except that the one at 0% is just the lowest salary.
   same_percentile(offers, employers, cap, 50 + spread, high)
   if spread < 50 { same_percentile(offers, employers, cap, 50 - spread, low) }
   prove are_margin_ends(offers, cap, spread, low, high)
