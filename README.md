@@ -1,6 +1,6 @@
 # A salary guide with evidence
 
-An HTTP service that drafts and releases a job board's salary guide. Analysts load advertisements and define hierarchies of occupations, regions and employers. The service pools thin groups, limits each employer's weight, works out typical ranges, and separates changes in pay from changes in the jobs advertised. Editors release the result, which is then public and never changes.
+An HTTP service that drafts and releases a job board's salary guide. Analysts load advertisements and define hierarchies of occupations, regions and employers. The service pools thin groups, limits each employer's weight, works out typical ranges and their margins, and separates changes in pay from changes in the jobs advertised. Editors release the result, which is then public and never changes.
 
 ## Running it
 
@@ -40,14 +40,15 @@ The figure says that it was pooled, and from where:
  "scope": {"occupation": {"code": "surveyor", "name": "Surveyors"}, "region": {"code": "wa", "name": "Western Australia"},
            "pooled": true,
            "statement": "Describes Surveyors in Western Australia, as Surveyors in Outback WA has too few employers."},
- "range": {"lower": 104200, "middle": 109200, "upper": 114200, "employers": 5, "advertisements": 5, "cap": 1, "weight": 5}}
+ "range": {"lower": 104200, "middle": 109200, "upper": 114200, "employers": 5, "advertisements": 5, "cap": 1, "weight": 5,
+           "margin": 10000}}
 ```
 
 ## The method
 
 - **Salary.** An advertisement counts as the middle of its pay band, in whole dollars for a full-time year of 52 weeks, 260 days or 1,976 hours. Superannuation isn't adjusted for, so load base pay.
 - **Independence.** An employer's `parent` is its owner. Employers with the same ultimate owner count as one.
-- **Pooling.** A group is an occupation in a region, with everything below either. If it has fewer than `min_employers`, each wider region is tried, and then the next wider occupation, starting again from the group's own region. If none has enough, `scope` and `range` are null.
+- **Pooling.** A group is an occupation in a region, with everything below either. If it has fewer than `min_employers`, each wider region is tried, and then the next wider occupation, starting again from the group's own region. A group whose margin is over the draft's limit is passed over in the same way. If none passes, `scope` and `range` are null.
 - **Weight.** No employer counts as more than `cap` advertisements, which is the largest whole number that keeps every employer within `max_share_percent` of the total `weight`. If it has more, they share that weight evenly. When nobody has to be held back, `cap` is the most that any employer has.
 - **Range.** `lower`, `middle` and `upper` are the lowest salaries with at least 25%, 50% and 75% of the weight at or below them.
 - **Comparison.** A job is an exact occupation and region. The basket is the jobs that have enough employers of their own in both years, and a group with none is widened as above. Each pay below is a weighted average of those jobs' middle salaries, to the nearest dollar, so it isn't the same as the group's `middle`.
@@ -58,7 +59,19 @@ The figure says that it was pooled, and from where:
 | `pay_at_base_mix` | This year's salaries, in the base year's mix |
 | `current_pay` | This year's salaries, in this year's mix |
 | `from_pay`, `from_mix`, `total` | The first step between those three, the second, and both, in dollars and as a percentage of `base_pay` |
+| `margin` | How far `from_pay` may be off, in dollars and as a percentage of `base_pay` |
+| `direction` | `rose` or `fell` if `from_pay`'s dollars are beyond the margin's on that side, and otherwise `no_clear_change` |
 | `advertisements_compared`, `advertisements_in_scope` | How many of this year's advertisements the basket covers, and out of how many |
+
+## Margins
+
+A margin is a rough guide to chance variation within the scope that's named. It can't show how that scope differs from the group that was asked about, or from jobs that were never advertised.
+
+- **A range's `margin`** is how far its middle may be off, in whole dollars. Let p be 100 divided by the square root of its `employers`, rounded up, and at most 50. The margin is half the gap, rounded up, between the lowest salaries with at least (50 − p)% and (50 + p)% of the weight at or below them.
+- **A comparison's `margin`** comes from those of its jobs. Each year's margin is multiplied by the job's weight in the base year, and squared. The square root of their total is divided by the jobs' total weight in the base year, and only that result is rounded up.
+- **A draft may limit either.** `max_margin_percent` limits a figure's margin as a percentage of its `middle`, and `max_change_margin_percent` a comparison's as a percentage of its `base_pay`. Each is a whole number from 1 to 100, or is left out or null for no limit. A margin that's just at the limit passes. If the group that was asked about is passed over for its margin, the caption says that it has "too wide a margin".
+- **A limit only decides which scope is shown.** A job with a wide margin stays in the basket, and counts in wider figures and comparisons, and in `advertisements_in_scope`. An edition's `ranges` counts those that pass. If some group has enough employers but no range passes, the draft gets 409 `too_uncertain`. It's accepted even if no comparison passes.
+- **An edition that was drafted before margins** has no `margin` or `direction`, and can still be released. Once a guide with margins has been drafted, a build from before them refuses the data, so take a backup first.
 
 ## Routes
 
@@ -74,7 +87,7 @@ Staff send `Authorization: Bearer TOKEN`. An editor may do all that an analyst m
 | `GET /hierarchies/:kind`, `DELETE /hierarchies/:kind/:code` | Analyst | A node that's in use can't be deleted |
 | `POST /advertisements` | Analyst | `{advertisements: [{id, employer, occupation, region, posted_on, pay: {from, to?, per}}]}`. `per` is `hour`, `day`, `week`, `fortnight`, `month` or `year` |
 | `GET /advertisements?year=`, `GET` or `DELETE /advertisements/:id` | Analyst | |
-| `POST /editions` | Analyst | `{title, year, base_year?, method?: {min_employers, max_share_percent}}`. The defaults are the year before, 5 and 20. A draft is never recalculated, so make another to take in new data |
+| `POST /editions` | Analyst | `{title, year, base_year?, method?: {min_employers, max_share_percent, max_margin_percent?, max_change_margin_percent?}}`. The defaults are the year before, 5, 20 and no limits. A draft is never recalculated, so make another to take in new data |
 | `DELETE /editions/:id` | Analyst | Discards a draft |
 | `POST /editions/:id/release` | Editor | Makes a draft public, for good |
 | `GET /editions`, `GET /editions/:id` | Anyone | Newest draft first. Here and below, only staff see unreleased editions |
@@ -97,16 +110,20 @@ The limits on pay, methods, names and titles apply only to what's sent. Older da
 ## What's proved
 
 **A draft, from the stored advertisements** (`draft` in src/drafting.stet)
-- A group gets a range exactly when the minimum count of distinct ultimate owners advertised in it that year, counting everything below its occupation and region. `employers` is the count of those owners, and `advertisements` the count of those advertisements.
+- A group has a range worked out exactly when the minimum count of distinct ultimate owners advertised in it that year, counting everything below its occupation and region. `employers` is the count of those owners, and `advertisements` the count of those advertisements.
 - Each owner weighs as much as it has advertisements there, up to `cap`. `weight` is their total, and `cap` is within the method's share of it. If any owner is held back, a cap of one more would be over the share.
 - The lower, middle and upper figures are in order, and are the quartiles of those advertisements' salaries under exactly those weights, with nothing rounded.
+- Each range has a margin, and it's the one that the rule above gives under those weights. The guide's count of passing ranges is the count of those within the limit.
 - The basket has each job that enough owners advertised in both years, once, and no other. All of the above holds for both of its ranges, the base year's too.
-- A group's comparison covers just the basket's jobs that are in it, and each of its three pays is their weighted average to the nearest dollar.
+- A group's comparison covers just the basket's jobs that are in it, and each of its three pays is their weighted average to the nearest dollar. It has a margin, and that's the one that the rule above gives for those jobs.
+- Rounding never makes a change look clear. If pay is said to have risen or fallen, the unrounded change at the base year's mix goes that way, and is larger than the comparison's unrounded margin.
 - If none of those jobs has a higher middle salary, no rise in pay is reported, and likewise for a fall. If their weights are the same in both years, nothing is put down to the mix.
 - A salary is the middle of its band times the periods in a year, to the nearest dollar.
 
 **A reply, from its guide**
-- A figure's range, or a comparison's change, comes with the codes and names of the group that it was stored for, which contains the group that was asked about, and with a caption that begins by naming it. It's marked as pooled exactly when the two differ. It's the first group in the order of widening that has one, so a group that has its own is never pooled. A group gets none only if no group that contains it has one.
+- A figure's range, or a comparison's change, comes with the codes and names of the group that it was stored for, which contains the group that was asked about, and with a caption that begins by naming it. It's marked as pooled exactly when the two differ. It's the first group in the order of widening that has one within the limit on margins, so a group whose own is within it is never pooled. A group gets none only if no group that contains it has such a one.
+- No figure or comparison has a margin over its edition's limit.
+- A comparison's direction is `rose` exactly when `from_pay`'s dollars are more than its margin's, and `fell` exactly when they're less than minus its margin's. One that was stored without a margin has neither field.
 - A comparison gives its edition's two years. Its differences are those between its three pays, and its percentages are to the nearest hundredth. `advertisements_in_scope` is the count in its scope's range.
 - Each item in the basket's reply names a job in the basket, and has that job's range for each year.
 - Every range that a guide holds states at least the guide's minimum count of employers.
@@ -139,9 +156,10 @@ The limits on pay, methods, names and titles apply only to what's sent. Older da
 - That a draft's route uses the years that were asked for and saves that guide, and that the other routes pass on the caller, the edition and the group that were asked for.
 - That a null `parent` is told from a missing one as JSON is read, and that sending a list back restores it.
 - The number of each period in a year.
-- The rest of a caption, and paging, including that no item is left out and that cursors don't give a draft away.
+- That an edition's own reply shows its limits and its count of passing ranges, and that a draft gets `too_uncertain` when none passes.
+- The rest of a caption, including its reason, and paging, including that no item is left out and that cursors don't give a draft away.
 - Just where the limits on pay and on characters fall, since the routes and the store's rules share those two tests. Also that input outside the limits gets 400 with its `field`, and that input inside them is accepted.
-- That a released edition's replies stay the same as time passes and after a restart, and that data from before the limits still works.
+- That a released edition's replies stay the same as time passes and after a restart, that data from before the limits still works, and that editions from before margins reply with the same bytes.
 - Roles, who may remove an admin, the refusal of cycles, and surviving crashes and races.
 
-Ranges, pooling, whole drafts and batches of nodes are also compared with plain models, and test/run.stet runs the built server on half a million advertisements.
+Ranges, margins, pooling, whole drafts and batches of nodes are also compared with plain models, and test/run.stet runs the built server on half a million advertisements.
