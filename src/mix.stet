@@ -177,6 +177,27 @@ pub proof fn pay_and_mix_are_apart(change: Change, basket: [BasketJob]) {
   claim if basket.all(job => job.current.middle >= job.base.middle) { change.from_pay() >= 0 }
   claim if basket.all(job => job.current.middle <= job.base.middle) { change.from_pay() <= 0 }
   claim if basket.all(job => job.current.weight == job.base.weight) { change.from_mix() == 0 }
+
+  // With the same weights, both pays round the same average. Without this the proof is slow.
+  if basket.all(job => job.current.weight == job.base.weight) {
+    sum_same(basket, job => job.current.weight, job => job.base.weight)
+    sum_same(
+      basket,
+      job => job.current.weight * job.current.middle,
+      job => job.base.weight * job.current.middle,
+    )
+    one_is_nearest(
+      change.current_pay,
+      change.pay_at_base_mix,
+      basket.sum(job => job.base.weight * job.current.middle),
+      basket.sum(job => job.base.weight),
+    )
+  }
+}
+
+proof fn one_is_nearest(a: Int, b: Int, total: Int, weight: Int) {
+  require is_nearest(a, total, weight), is_nearest(b, total, weight)
+  claim a == b
 }
 
 // Rounding never makes a change look clear. If pay is said to have risen or fallen, then the jobs'
