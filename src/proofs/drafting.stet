@@ -178,8 +178,6 @@ proof fn offers_of_group(
       == ads_in(state, year, classification, group).map(ad => offer_of(ad, numbers)).count_of(offer)
   } by {
     count_in_group(jobs, ads, numbers, classification, group, offer, jobs.size)
-    prove identical(jobs.entry_list()[..jobs.size], jobs.entry_list())
-    prove identical(jobs.keys()[..jobs.size], jobs.keys())
     prove guide.offers_in(classification, jobs, group).count_of(offer) == ads.count(
       ad => classification.contains(group, job_of(ad)) and offer_of(ad, numbers) == offer
     )
