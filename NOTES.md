@@ -1,14 +1,14 @@
 # Notes
 
 ## Open questions about the spec
-None.
+- Should editions that are already released gain the counts in their captions? The ticket that added the counts makes no exception for them, but rule 5 forbids it, so they keep their one sentence. To publish the counts for such a year, release another edition.
 
 ## Rules that must always hold
 1. Every published range rests on at least the edition's minimum count of independent employers.
 2. A range's lower, middle and upper figures are in order.
 3. No employer carries more than the edition's share of a range's weight, however much it advertises.
 4. A pooled figure always names the wider group that it describes.
-5. A released edition never changes, whatever is loaded, corrected or reorganized afterward. One from before margins replies without them.
+5. A released edition never changes, whatever is loaded, corrected or reorganized afterward. One from before margins replies without them, and one that was released before captions gave counts keeps its captions.
 6. A change in which jobs were advertised is never reported as a change in pay.
 7. The public sees a guide only once an editor has released it.
 8. A node's parent changes only when an analyst gives it another, or null.
@@ -18,6 +18,8 @@ None.
 12. Following `next` gives each item of a list once.
 13. Pay is said to have risen or fallen only when its change at the base year's mix is larger than its margin.
 14. No figure or comparison has a margin over its edition's limit.
+15. A caption's counts are those of the figure or comparison that it stands beside.
+16. A caption begins by naming the group that it describes.
 
 Rules 9 to 11 are about what's sent. Older rows that break them still open and are used, and a new guide copies the names as they are.
 
@@ -33,6 +35,7 @@ Rule 14 isn't about the basket, which shows each job's ranges however wide their
 - One job is enough for a comparison, and its caption still names the whole group. It says how many advertisements it covers.
 - A released edition can't be withdrawn. A correction is another edition for the same year.
 - An older draft may be released, with the figures that it was drafted with, even if the calculation has been corrected since.
+- Every draft's captions give counts, even if it was drafted before they did, and it keeps them when it's released.
 - An older name with a control character has to be corrected before its node can be sent again, whether to move it or as part of a list that's sent back.
 - Names may repeat, so two groups can have the same caption. Only codes are distinct.
 - A draft reads both of its years with the hierarchies and ownership of the moment that it's drafted.
