@@ -1,0 +1,2 @@
+
+3497397797 11180 13 2 4593
