@@ -16,18 +16,34 @@ fn edition_at(staff: TestClient, position: Int) -> Text {
   "/editions/{staff.get("/editions").text_at("items.{position}.id")}"
 }
 
+const draft_path = "/editions/06649c85d04698ccb4bebf2bd51a1ec4"
+
+// The draft wasn't released when captions gained their counts, so its old replies gain them too.
+fn with_counts(old_reply: Str) -> Text {
+  in_perth = " Based on 5 advertisements from 5 employers in 2026."
+  in_wa = " Based on 6 advertisements from 5 employers in 2026."
+  var reply: Text = old_reply
+  for (ending, counts) in [("Perth.", in_perth), ("WA.", in_wa), ("employers.", in_wa)] {
+    reply = reply.replace(ending + `"},"range"`, ending + counts + `"},"range"`)
+  }
+
+  reply
+}
+
 // Compares the replies whose paths have this start, and returns how many there are.
 fn count_unchanged(client: TestClient, prefix: Str) -> Int {
   lines = old_replies.lines().filter(line => line.starts_with(prefix))
   for line in lines {
-    (path, body) = line.cut(' ')
-    expect body == client.get(path).body
+    (path, rest) = line.cut(' ')
+    body = rest else panic("each path has a reply")
+    expected: Text = if path.starts_with(draft_path) { with_counts(body) } else { body }
+    expect client.get(path).body == expected
   }
 
   lines.size
 }
 
-test "editions from before margins reply the same, byte for byte" {
+test "editions from before margins reply the same, byte for byte, but for a draft's captions" {
   with_stored(data_files, boss => {
     expect count_unchanged(boss, "/editions") == 19
     expect count_unchanged(anonymous(), edition_at(boss, 1)) == 9

@@ -39,7 +39,7 @@ data EditionView {
 EditionView is Json { writes_null = true }
 
 fn view(id: Str, edition: Edition, content: Guide) -> EditionView {
-  Edition { title, year, base_year, drafted_at, released_at } = edition
+  Edition { title, year, base_year, drafted_at, released_at, released_with_counts: _ } = edition
   EditionView {
     id,
     title,
@@ -136,7 +136,7 @@ fn find_draft(state: State, id: Str) -> Edition {
 
 fn release(editor: Editor, request: Request, id: Str) -> Response {
   database.write(request, editor.caller, (state, tx) => {
-    edition = Edition { ..find_draft(state, id), released_at: tx.now }
+    edition = Edition { ..find_draft(state, id), released_at: tx.now, released_with_counts: true }
     state.editions.put(id, edition)
     http.json_of(200, view(id, edition, state.guide_of(id)))
   })

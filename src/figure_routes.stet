@@ -11,6 +11,7 @@ import ./hierarchy { Hierarchy }
 import ./paging { Page, Wanted }
 import ./ranges { Range }
 import ./scopes { NamedGroup, Scope }
+import ./state { Edition }
 
 pub fn add_routes(edit router: http.Router<Text>) {
   // Nothing that is stored, apart from its own edition, can reach a reply.
@@ -25,7 +26,12 @@ pub fn add_routes(edit router: http.Router<Text>) {
 data FigureView { group: NamedGroup, scope: Scope?, range: Range? }
 FigureView is Json { writes_null = true }
 
-fn view(content: Guide, group: Group) -> FigureView {
+fn evidence(edition: Edition, range: Range) -> Text {
+  (advertisements, employers) = (range.advertisements.with_commas(), range.employers.with_commas())
+  "Based on {advertisements} advertisements from {employers} employers in {edition.year}."
+}
+
+fn view(edition: Edition, content: Guide, group: Group) -> FigureView {
   claim result.range == content.figure(group)?.range
   claim result.group.names(content.classification, group)
 
@@ -49,16 +55,19 @@ fn view(content: Guide, group: Group) -> FigureView {
   lack = if content.ranges.has(group) { scopes.wide_margin } else { "too few employers" }
   FigureView {
     group: scopes.named(content.classification, group),
-    scope: figure.map(found => scopes.describe(content.classification, group, found.scope, lack)),
+    scope: figure.map(found => {
+      scopes.describe(content.classification, group, found.scope, lack)
+        .with_evidence(edition, evidence(edition, found.range))
+    }),
     range: figure?.range,
   }
 }
 
 fn show(reader: Reader, request: Request, id: Str, occupation: Str, region: Str) -> FigureView {
-  access.read_edition(reader, request, id, (_, content) => {
+  access.read_edition(reader, request, id, (edition, content) => {
     group = Group { occupation, region }
     if not content.classification.has(group) { fail error.not_found() }
-    view(content, group)
+    view(edition, content, group)
   })
 }
 
@@ -72,11 +81,11 @@ fn list(
   filter: Filter,
   wanted: Wanted,
 ) -> Page<FigureView> {
-  access.read_edition(reader, request, id, (_, content) => {
+  access.read_edition(reader, request, id, (edition, content) => {
     occupations = chosen_codes(content.classification.occupations, filter.occupation)
     regions = chosen_codes(content.classification.regions, filter.region)
     paging.by_position(wanted, occupations.size * regions.size, at => {
-      view(content, Group {
+      view(edition, content, Group {
         occupation: occupations[at / regions.size],
         region: regions[at % regions.size],
       })

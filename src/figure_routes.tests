@@ -9,7 +9,8 @@ test "a group with enough employers has its own range" {
     advertise(ann, "nurse", "sydney", 2026, [200_000])
     figure = ann.get("{drafted(ann)}/figures/nurse/perth")
     expect figure.json_at("scope.pooled") == "false"
-    expect figure.text_at("scope.statement") == "Describes NURSE in PERTH."
+    expect figure.text_at("scope.statement")
+      == "Describes NURSE in PERTH. Based on 5 advertisements from 5 employers in 2026."
     expect figure.json_at("range")
       == `{"lower":80000,"middle":90000,"upper":100000,"employers":5,"advertisements":5,"cap":1,"weight":5,"margin":20000}`
   })
@@ -26,6 +27,7 @@ test "a pooled figure names the wider group that it describes" {
     expect figure.json_at("scope.pooled") == "true"
     expect figure.text_at("scope.statement")
       == "Describes SURVEYOR in WA, as SURVEYOR in OUTBACK has too few employers."
+        + " Based on 7 advertisements from 5 employers in 2026."
     expect figure.int_at("range.advertisements") == 7
     expect figure.json_at("range") == ann.get("{edition}/figures/surveyor/wa").json_at("range")
   })

@@ -101,6 +101,7 @@ fn all_comparisons(ann: TestClient, edition: Str) -> List<Text> {
 }
 
 const too_wide = "Describes Nurses in WA, as Nurses in Outback has too wide a margin."
+const wa_counts = " Based on 30 advertisements from 25 employers in 2026."
 
 test "a figure whose margin is over the limit is pooled, and one that's just at it isn't" {
   with_nurses(ann => {
@@ -116,7 +117,7 @@ test "a figure whose margin is over the limit is pooled, and one that's just at 
     outback = figure(ann, over, "outback")
     expect outback.json_at("range") == figure(ann, usual, "wa").json_at("range")
     expect outback.json_at("scope.pooled") == "true"
-    expect outback.text_at("scope.statement") == too_wide
+    expect outback.text_at("scope.statement") == too_wide + wa_counts
 
     expect ann.get("{over}/basket").body == ann.get("{usual}/basket").body
     expect all_comparisons(ann, over) == all_comparisons(ann, usual)
@@ -179,11 +180,16 @@ test "each limit passes over only its own kind of number" {
     (shown, compared) = (figure(ann, edition, "outback"), comparison(ann, edition, "outback"))
     expect shown.json_at("range") == figure(ann, usual, figure_from).json_at("range")
     expect compared.json_at("change") == comparison(ann, usual, change_from).json_at("change")
-    for (found, source) in [(shown, figure_from), (compared, change_from)] {
+    outback_counts = " Based on 5 advertisements from 5 employers in 2026."
+    shown_counts = if figure_from == "wa" { wa_counts } else { outback_counts }
+    for (found, source, counts) in [
+      (shown, figure_from, shown_counts),
+      (compared, change_from, ""),
+    ] {
       expect found.text_at("scope.region.code") == source
       expect found.json_at("scope.pooled") == "{source == "wa"}"
       expect found.text_at("scope.statement")
-        == if source == "wa" { too_wide } else { "Describes Nurses in Outback." }
+        == (if source == "wa" { too_wide } else { "Describes Nurses in Outback." }) + counts
     }
   })
 }
@@ -203,7 +209,7 @@ test "a thin group keeps its reason when a wider one is passed over for its marg
     expect define(ann, "regions", ["mine < outback"]).status() == 200
     edition = limited(ann, `{"max_margin_percent":24,"max_change_margin_percent":29}`)
     expect figure(ann, edition, "mine").text_at("scope.statement")
-      == "Describes Nurses in WA, as Nurses in MINE has too few employers."
+      == "Describes Nurses in WA, as Nurses in MINE has too few employers." + wa_counts
     expect comparison(ann, edition, "mine").text_at("scope.statement")
       == "Describes Nurses in WA, as Nurses in MINE has no job with enough employers in both years."
   })

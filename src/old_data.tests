@@ -43,7 +43,8 @@ test "older pay and names are shown and used, until they're deleted" {
 
     new = `{"title":"Guide","year":2026,"method":{"min_employers":3,"max_share_percent":50}}`
     before = boss.get("/editions/{boss.post("/editions", new).text_at("id")}/figures/nurse/wa")
-    expect before.text_at("scope.statement") == "Describes Nurses in Western\nAustralia."
+    expect before.text_at("scope.statement")
+      == "Describes Nurses in Western\nAustralia. Based on 4 advertisements from 4 employers in 2026."
     expect before.int_at("range.advertisements") == 4 and before.int_at("range.lower") == 45
 
     expect boss.delete("/advertisements/low").status() == 204

@@ -2,6 +2,7 @@
 import json { Json }
 import ./groups { Classification, Group }
 import ./hierarchy { Hierarchy }
+import ./state { Edition }
 
 pub data Named { code: Text, name: Text }
 pub data NamedGroup is Json { occupation: Named, region: Named }
@@ -58,4 +59,10 @@ pub fn describe(classification: Classification, asked: Group, used: Group, lack:
   }
 
   Scope { occupation: group.occupation, region: group.region, pooled, statement }
+}
+
+// Adds the sentence with the counts to the caption, unless the edition was released without it.
+pub fn Scope.with_evidence(take self, edition: Edition, evidence: Str) -> Scope {
+  if not edition.captions_give_counts() { return self }
+  Scope { ..self, statement: "{@statement} {evidence}" }
 }

@@ -53,9 +53,15 @@ pub data Edition {
   base_year: Int,
   drafted_at: Moment,
   released_at: Moment? = none,
+
+  // It's false for a draft, and for an edition that was released before captions gave counts.
+  released_with_counts: Bool = false,
 }
 
 pub fn Edition.is_released(self) -> Bool { @released_at is not none }
+
+// Captions are written as they're read, so a released edition has to get the kind that it had then.
+pub fn Edition.captions_give_counts(self) -> Bool { not @is_released() or @released_with_counts }
 
 pub type State {
   pub nodes: store.Table<NodeKey, Node, store.InMemory, NodeIndexes> = store.Table(),
