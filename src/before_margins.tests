@@ -27,6 +27,12 @@ fn with_counts(old_reply: Str) -> Text {
     reply = reply.replace(ending + `"},"range"`, ending + counts + `"},"range"`)
   }
 
+  for (ending, in_scope) in [("Perth.", 5), ("WA.", 6), ("years.", 6)] {
+    counts = " Compares 1 job between 2025 and 2026, "
+      + "covering 5 of the {in_scope} advertisements in 2026."
+    reply = reply.replace(ending + `"},"change"`, ending + counts + `"},"change"`)
+  }
+
   reply
 }
 

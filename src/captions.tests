@@ -1,6 +1,6 @@
 // Tests of the counts in a caption, through the routes that draft and read an edition.
 import server/scenarios { Reply, TestClient, anonymous, power_loss, start }
-import ./nurses { advertise, advertise_many, figure, path_of, send_draft, with_nurses }
+import ./nurses { advertise, advertise_many, comparison, figure, path_of, send_draft, with_nurses }
 import ./scenes { Ad, define, drafted, hire, load }
 
 with scenarios
@@ -21,6 +21,9 @@ fn with_pilbara(scene: fn(TestClient)) {
 fn caption(found: Reply) -> Text { found.text_at("scope.statement") }
 
 const wa_counts = " Based on 32 advertisements from 25 employers in 2026."
+
+const wa_compared =
+  " Compares 2 jobs between 2025 and 2026, covering 30 of the 32 advertisements in 2026."
 
 test "a figure's caption gives the counts of the range that's shown, in the list too" {
   with_pilbara(ann => {
@@ -46,6 +49,18 @@ test "a figure's caption gives the counts of the range that's shown, in the list
   })
 }
 
+test "a comparison's caption gives its jobs, its years and what it covers" {
+  with_pilbara(ann => {
+    edition = drafted(ann)
+    expect caption(comparison(ann, edition, "perth"))
+      == "Describes Nurses in Perth."
+        + " Compares 1 job between 2025 and 2026, covering 25 of the 25 advertisements in 2026."
+    expect caption(comparison(ann, edition, "pilbara"))
+      == "Describes Nurses in WA, as Nurses in Pilbara has no job with enough employers in both years."
+        + wa_compared
+  })
+}
+
 test "a null scope stays null" {
   with_pilbara(ann => {
     edition = drafted(ann)
@@ -58,12 +73,15 @@ test "a null scope stays null" {
   })
 }
 
-test "a group that's passed over for its margin gets the wider group's counts" {
+test "a figure that's pooled for its margin has the wider counts, and its comparison its own" {
   with_pilbara(ann => {
     limits = `{"max_margin_percent":24,"max_change_margin_percent":30}`
     edition = path_of(send_draft(ann, 2026, limits))
     expect caption(figure(ann, edition, "outback"))
       == "Describes Nurses in WA, as Nurses in Outback has too wide a margin." + wa_counts
+    expect caption(comparison(ann, edition, "outback"))
+      == "Describes Nurses in Outback."
+        + " Compares 1 job between 2025 and 2026, covering 5 of the 5 advertisements in 2026."
   })
 }
 
@@ -87,11 +105,16 @@ test "a count has a comma from 1,000 on, and a year has none" {
     edition = path_of(send_draft(ann, 2012, base_year: 2010))
     expect caption(figure(ann, edition, "perth"))
       == "Describes Nurses in Perth. Based on 1,000 advertisements from 5 employers in 2012."
+    compares = "Describes Nurses in WA. Compares 1 job between 2010 and 2012, "
+    expect caption(comparison(ann, edition, "wa"))
+      == compares + "covering 1,000 of the 1,001 advertisements in 2012."
 
     expect ann.delete("/advertisements/perth-2012-1-0").status() == 204
     again = path_of(send_draft(ann, 2012, base_year: 2010))
     expect caption(figure(ann, again, "perth"))
       == "Describes Nurses in Perth. Based on 999 advertisements from 5 employers in 2012."
+    expect caption(comparison(ann, again, "wa"))
+      == compares + "covering 999 of the 1,000 advertisements in 2012."
   })
 }
 
@@ -114,5 +137,7 @@ test "a released edition keeps the counts that its editor saw" {
     power_loss()
     start([])
     expect caption(figure(anonymous(), edition, "wa")) == "Describes Nurses in WA." + wa_counts
+    expect caption(comparison(anonymous(), edition, "wa"))
+      == "Describes Nurses in WA." + wa_compared
   })
 }

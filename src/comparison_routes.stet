@@ -105,6 +105,13 @@ ComparisonView is Json { writes_null = true }
 
 const no_job = "no job with enough employers in both years"
 
+fn evidence(edition: Edition, shown: ChangeView) -> Text {
+  compared = shown.advertisements_compared.with_commas()
+  in_scope = shown.advertisements_in_scope.with_commas()
+  "Compares {shown.jobs.with_noun("job")} between {edition.base_year} and {edition.year}, "
+    + "covering {compared} of the {in_scope} advertisements in {edition.year}."
+}
+
 fn view(edition: Edition, content: Guide, group: Group) -> ComparisonView {
   claim (result.change is none) == (content.comparison(group) is none)
   claim result.group.names(content.classification, group)
@@ -128,17 +135,19 @@ fn view(edition: Edition, content: Guide, group: Group) -> ComparisonView {
     shown.margin is some(margin) and margin.dollars * 100 <= limit * shown.base_pay
   }
 
-  comparison = content.comparison(group)
-  lack = if content.changes.has(group) { scopes.wide_margin } else { no_job }
-  ComparisonView {
+  empty = ComparisonView {
     group: scopes.named(content.classification, group),
     base_year: edition.base_year,
     year: edition.year,
-    scope: comparison.map(
-      found => scopes.describe(content.classification, group, found.scope, lack)
-    ),
-    change: comparison.map(found => change_view(content, found)),
+    scope: none,
+    change: none,
   }
+
+  found = content.comparison(group) else return empty
+  change = change_view(content, found)
+  lack = if content.changes.has(group) { scopes.wide_margin } else { no_job }
+  scope = scopes.describe(content.classification, group, found.scope, lack)
+  ComparisonView { ..empty, scope: scope.with_evidence(edition, evidence(edition, change)), change }
 }
 
 fn show(reader: Reader, request: Request, id: Str, occupation: Str, region: Str) -> ComparisonView {

@@ -17,7 +17,9 @@ test "a comparison separates pay from the mix of jobs" {
   with_board(ann => {
     found = ann.get("{draft_two_years(ann)}/comparisons/nurse/au")
     expect found.int_at("base_year") == 2025 and found.int_at("year") == 2026
-    expect found.text_at("scope.statement") == "Describes NURSE in AU."
+    expect found.text_at("scope.statement")
+      == "Describes NURSE in AU."
+        + " Compares 2 jobs between 2025 and 2026, covering 12 of the 13 advertisements in 2026."
     expect found.int_at("change.base_pay") == 100_000
     expect found.int_at("change.pay_at_base_mix") == 103_000
     expect found.int_at("change.current_pay") == 94_760
@@ -36,6 +38,7 @@ test "a comparison that's widened names its scope" {
     expect found.json_at("scope.pooled") == "true" and found.int_at("change.jobs") == 1
     expect found.text_at("scope.statement")
       == "Describes NURSE in WA, as NURSE in OUTBACK has no job with enough employers in both years."
+        + " Compares 1 job between 2025 and 2026, covering 7 of the 8 advertisements in 2026."
     expect ann.get("{edition}/comparisons/surveyor/au").body
       .ends_with(`"scope":null,"change":null}`)
     expect ann.get("{edition}/comparisons/pilot/au").status() == 404

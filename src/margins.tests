@@ -103,6 +103,9 @@ fn all_comparisons(ann: TestClient, edition: Str) -> List<Text> {
 const too_wide = "Describes Nurses in WA, as Nurses in Outback has too wide a margin."
 const wa_counts = " Based on 30 advertisements from 25 employers in 2026."
 
+const wa_compared =
+  " Compares 2 jobs between 2025 and 2026, covering 30 of the 30 advertisements in 2026."
+
 test "a figure whose margin is over the limit is pooled, and one that's just at it isn't" {
   with_nurses(ann => {
     usual = drafted(ann)
@@ -181,10 +184,11 @@ test "each limit passes over only its own kind of number" {
     expect shown.json_at("range") == figure(ann, usual, figure_from).json_at("range")
     expect compared.json_at("change") == comparison(ann, usual, change_from).json_at("change")
     outback_counts = " Based on 5 advertisements from 5 employers in 2026."
-    shown_counts = if figure_from == "wa" { wa_counts } else { outback_counts }
+    outback_compared =
+      " Compares 1 job between 2025 and 2026, covering 5 of the 5 advertisements in 2026."
     for (found, source, counts) in [
-      (shown, figure_from, shown_counts),
-      (compared, change_from, ""),
+      (shown, figure_from, if figure_from == "wa" { wa_counts } else { outback_counts }),
+      (compared, change_from, if change_from == "wa" { wa_compared } else { outback_compared }),
     ] {
       expect found.text_at("scope.region.code") == source
       expect found.json_at("scope.pooled") == "{source == "wa"}"
@@ -212,6 +216,7 @@ test "a thin group keeps its reason when a wider one is passed over for its marg
       == "Describes Nurses in WA, as Nurses in MINE has too few employers." + wa_counts
     expect comparison(ann, edition, "mine").text_at("scope.statement")
       == "Describes Nurses in WA, as Nurses in MINE has no job with enough employers in both years."
+        + wa_compared
   })
 }
 

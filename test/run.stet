@@ -104,6 +104,16 @@ fn check_limits(api: web.Client, unlimited_ranges: Int) {
   }
 }
 
+// The widest comparison has thousands of jobs, so each of its counts has a comma.
+fn check_caption(widest: json.Tree) {
+  change = widest.at("change")
+  (jobs, compared) = (change.at("jobs").int(), change.at("advertisements_compared").int())
+  expected = "Describes Number 0 of the occupations in Number 0 of the regions. "
+    + "Compares {jobs / 1_000},{(jobs % 1_000).zero_pad(3)} jobs between 2025 and 2026, covering "
+    + "{compared / 1_000},{(compared % 1_000).zero_pad(3)} of the 250,000 advertisements in 2026."
+  if widest.at("scope").at("statement").text() != expected { panic("a caption is wrong") }
+}
+
 fn main() {
   url = settings.url("URL") else panic("URL isn't set")
   public = web.Client { site: web.site(url), timeout: 5m }
@@ -128,7 +138,9 @@ fn main() {
   id = draft.at("id").text()
   _ = timed("release", () => api.post_json<json.Tree>("/editions/{id}/release", "\{}"))
 
-  whole = public.get_json<json.Tree>("/editions/{id}/comparisons/0/0").at("change")
+  widest = public.get_json<json.Tree>("/editions/{id}/comparisons/0/0")
+  check_caption(widest)
+  whole = widest.at("change")
   if whole.at("from_pay").at("dollars").int() != 2_500 { panic("the change in pay is wrong") }
   if whole.at("advertisements_in_scope").int() != batch_size * batches_per_year {
     panic("the widest group doesn't have every advertisement")
