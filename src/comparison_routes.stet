@@ -105,6 +105,24 @@ ComparisonView is Json { writes_null = true }
 
 const no_job = "no job with enough employers in both years"
 
+// What follows a caption's first sentence.
+spec fn counts_of(shown: ChangeView, base_year: Int, year: Int) -> [u8] {
+  " Compares "
+    + decimal_with_commas(shown.jobs)
+    + (if shown.jobs == 1 { " job" } else { " jobs" })
+    + " between "
+    + signed_decimal(base_year)
+    + " and "
+    + signed_decimal(year)
+    + ", covering "
+    + decimal_with_commas(shown.advertisements_compared)
+    + " of the "
+    + decimal_with_commas(shown.advertisements_in_scope)
+    + " advertisements in "
+    + signed_decimal(year)
+    + "."
+}
+
 fn evidence(edition: Edition, shown: ChangeView) -> Text {
   compared = shown.advertisements_compared.with_commas()
   in_scope = shown.advertisements_in_scope.with_commas()
@@ -133,6 +151,22 @@ fn view(edition: Edition, content: Guide, group: Group) -> ComparisonView {
   claim if result.change is some(shown)
       and content.method.max_change_margin_percent is some(limit) {
     shown.margin is some(margin) and margin.dollars * 100 <= limit * shown.base_pay
+  }
+
+  // A caption gives the counts of the change beside it, and nothing is added to one that was
+  // released without them.
+  claim if result.change is some(shown) and result.scope is some(scope) {
+    reason = if content.changes.has(group) {
+      "too wide a margin"
+    } else {
+      "no job with enough employers in both years"
+    }
+
+    if edition.released_at is none or edition.released_with_counts {
+      scope.continues(result.group, reason, counts_of(shown, result.base_year, result.year))
+    } else {
+      scope.continues(result.group, reason, "")
+    }
   }
 
   empty = ComparisonView {

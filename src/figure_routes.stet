@@ -26,6 +26,17 @@ pub fn add_routes(edit router: http.Router<Text>) {
 data FigureView { group: NamedGroup, scope: Scope?, range: Range? }
 FigureView is Json { writes_null = true }
 
+// What follows a caption's first sentence.
+spec fn counts_of(range: Range, year: Int) -> [u8] {
+  " Based on "
+    + decimal_with_commas(range.advertisements)
+    + " advertisements from "
+    + decimal_with_commas(range.employers)
+    + " employers in "
+    + signed_decimal(year)
+    + "."
+}
+
 fn evidence(edition: Edition, range: Range) -> Text {
   (advertisements, employers) = (range.advertisements.with_commas(), range.employers.with_commas())
   "Based on {advertisements} advertisements from {employers} employers in {edition.year}."
@@ -49,6 +60,17 @@ fn view(edition: Edition, content: Guide, group: Group) -> FigureView {
   // No figure is sent with a margin that's over its edition's limit.
   claim if result.range is some(range) and content.method.max_margin_percent is some(limit) {
     range.margin is some(margin) and margin * 100 <= limit * range.middle
+  }
+
+  // A caption gives the counts of the range beside it, and nothing is added to one that was
+  // released without them.
+  claim if result.range is some(range) and result.scope is some(scope) {
+    reason = if content.ranges.has(group) { "too wide a margin" } else { "too few employers" }
+    if edition.released_at is none or edition.released_with_counts {
+      scope.continues(result.group, reason, counts_of(range, edition.year))
+    } else {
+      scope.continues(result.group, reason, "")
+    }
   }
 
   figure = content.figure(group)

@@ -42,6 +42,22 @@ pub spec fn Scope.names_its_group(self, classification: Classification) -> Bool 
     and @statement.starts_with("Describes " + @occupation.name + " in " + @region.name)
 }
 
+// Whether its caption is the sentence that names its group and any reason for pooling, then `rest`.
+pub spec fn Scope.continues(self, asked: NamedGroup, lack: [u8], rest: [u8]) -> Bool {
+  @statement
+    == "Describes "
+      + @occupation.name
+      + " in "
+      + @region.name
+      + (if @pooled {
+        ", as " + asked.occupation.name + " in " + asked.region.name + " has " + lack
+      } else {
+        ""
+      })
+      + "."
+      + rest
+}
+
 // What a group has if it was passed over for its margin.
 pub const wide_margin = "too wide a margin"
 
