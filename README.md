@@ -33,13 +33,13 @@ curl -s $url/editions/$id/figures/surveyor/outback
 curl -s $url/editions/$id/comparisons/surveyor/wa
 ```
 
-The figure says that it was pooled, and from where:
+The figure says that it was pooled, from where, and on what evidence:
 
 ```json
 {"group": {"occupation": {"code": "surveyor", "name": "Surveyors"}, "region": {"code": "outback", "name": "Outback WA"}},
  "scope": {"occupation": {"code": "surveyor", "name": "Surveyors"}, "region": {"code": "wa", "name": "Western Australia"},
            "pooled": true,
-           "statement": "Describes Surveyors in Western Australia, as Surveyors in Outback WA has too few employers."},
+           "statement": "Describes Surveyors in Western Australia, as Surveyors in Outback WA has too few employers. Based on 5 advertisements from 5 employers in 2026."},
  "range": {"lower": 104200, "middle": 109200, "upper": 114200, "employers": 5, "advertisements": 5, "cap": 1, "weight": 5,
            "margin": 10000}}
 ```
@@ -72,6 +72,14 @@ A margin is a rough guide to chance variation within the scope that's named. It 
 - **A draft may limit either.** `max_margin_percent` limits a figure's margin as a percentage of its `middle`, and `max_change_margin_percent` a comparison's as a percentage of its `base_pay`. Each is a whole number from 1 to 100, or is left out or null for no limit. A margin that's just at the limit passes. If the group that was asked about is passed over for its margin, the caption says that it has "too wide a margin".
 - **A limit only decides which scope is shown.** A job with a wide margin stays in the basket, and counts in wider figures and comparisons, and in `advertisements_in_scope`. An edition's `ranges` counts those that pass. If some group has enough employers but no range passes, the draft gets 409 `too_uncertain`. It's accepted even if no comparison passes.
 - **An edition that was drafted before margins** has no `margin` or `direction`, and can still be released. Once a guide with margins has been drafted, a build from before them refuses the data, so take a backup first.
+
+## Captions
+
+A scope's `statement` is a caption to print beside the numbers. Its first sentence names the group that they describe, and says why if it was pooled. Its second gives that group's counts.
+
+- **For a figure,** they're its range's `advertisements` and `employers`: "Based on 1,000 advertisements from 5 employers in 2026."
+- **For a comparison,** they're its `jobs`, `advertisements_compared` and `advertisements_in_scope`: "Compares 2 jobs between 2025 and 2026, covering 30 of the 32 advertisements in 2026." A single job is "1 job".
+- **An edition that was released before captions gave counts** keeps just the first sentence, since a released edition never changes. Every draft has both, however old it is, and keeps them when it's released. Once an edition has been released with counts, a build from before them refuses the data, so take a backup first.
 
 ## Routes
 
@@ -122,6 +130,7 @@ The limits on pay, methods, names and titles apply only to what's sent. Older da
 
 **A reply, from its guide**
 - A figure's range, or a comparison's change, comes with the codes and names of the group that it was stored for, which contains the group that was asked about, and with a caption that begins by naming it. It's marked as pooled exactly when the two differ. It's the first group in the order of widening that has one within the limit on margins, so a group whose own is within it is never pooled. A group gets none only if no group that contains it has such a one.
+- The rest of that caption is proved word for word. If it's pooled, the reason is "too wide a margin" exactly when the group that was asked about has a range, or a change, of its own. In a draft, or an edition that's marked as released with counts, the second sentence has the counts of the range or change beside it, with their commas, and the edition's years. In any other edition there's no second sentence.
 - No figure or comparison has a margin over its edition's limit.
 - A comparison's direction is `rose` exactly when `from_pay`'s dollars are more than its margin's, and `fell` exactly when they're less than minus its margin's. One that was stored without a margin has neither field.
 - A comparison gives its edition's two years. Its differences are those between its three pays, and its percentages are to the nearest hundredth. `advertisements_in_scope` is the count in its scope's range.
@@ -157,9 +166,10 @@ The limits on pay, methods, names and titles apply only to what's sent. Older da
 - That a null `parent` is told from a missing one as JSON is read, and that sending a list back restores it.
 - The number of each period in a year.
 - That an edition's own reply shows its limits and its count of passing ranges, and that a draft gets `too_uncertain` when none passes.
-- The rest of a caption, including its reason, and paging, including that no item is left out and that cursors don't give a draft away.
+- That releasing an edition marks it as released with counts, and that one which an earlier build released is read as unmarked.
+- Paging, including that no item is left out and that cursors don't give a draft away.
 - Just where the limits on pay and on characters fall, since the routes and the store's rules share those two tests. Also that input outside the limits gets 400 with its `field`, and that input inside them is accepted.
-- That a released edition's replies stay the same as time passes and after a restart, that data from before the limits still works, and that editions from before margins reply with the same bytes.
+- That a released edition's replies stay the same as time passes and after a restart, that data from before the limits still works, and that editions which earlier builds released reply with the same bytes. So does a draft from before margins, apart from the counts in its captions.
 - Roles, who may remove an admin, the refusal of cycles, and surviving crashes and races.
 
 Ranges, margins, pooling, whole drafts and batches of nodes are also compared with plain models, and test/run.stet runs the built server on half a million advertisements.
