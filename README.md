@@ -122,15 +122,17 @@ The limits on pay, methods, names and titles apply only to what's sent. Older da
 - Each owner weighs as much as it has advertisements there, up to `cap`. `weight` is their total, and `cap` is within the method's share of it. If any owner is held back, a cap of one more would be over the share.
 - The lower, middle and upper figures are in order, and are the quartiles of those advertisements' salaries under exactly those weights, with nothing rounded.
 - Each range has a margin, and it's the one that the rule above gives under those weights. The guide's count of passing ranges is the count of those within the limit.
-- The basket has each job that enough owners advertised in both years, once, and no other. All of the above holds for both of its ranges, the base year's too.
+- The basket has each job that enough owners advertised in both years, once, and no other. Each job's two ranges, one for each year, are worked out as above from just that job's advertisements.
 - A group's comparison covers just the basket's jobs that are in it, and each of its three pays is their weighted average to the nearest dollar. It has a margin, and that's the one that the rule above gives for those jobs.
 - Rounding never makes a change look clear. If pay is said to have risen or fallen, the unrounded change at the base year's mix goes that way, and is larger than the comparison's unrounded margin.
-- If none of those jobs has a higher middle salary, no rise in pay is reported, and likewise for a fall. If their weights are the same in both years, nothing is put down to the mix.
+- If none of those jobs has a higher middle salary, `from_pay` shows no rise, and likewise for a fall. If their weights are the same in both years, `from_mix` is zero. The mix is of jobs, and not of employers: if better payers advertise more of one job, that can show as a rise in pay though no employer pays more.
 - A salary is the middle of its band times the periods in a year, to the nearest dollar.
 
 **A reply, from its guide**
-- A figure's range, or a comparison's change, comes with the codes and names of the group that it was stored for, which contains the group that was asked about, and with a caption that begins by naming it. It's marked as pooled exactly when the two differ. It's the first group in the order of widening that has one within the limit on margins, so a group whose own is within it is never pooled. A group gets none only if no group that contains it has such a one.
-- The rest of that caption is proved word for word. If it's pooled, the reason is "too wide a margin" exactly when the group that was asked about has a range, or a change, of its own. In a draft, or an edition that's marked as released with counts, the second sentence has the counts of the range or change beside it, with their commas, and the edition's years. In any other edition there's no second sentence.
+- A figure or a comparison has the numbers of the first group, in the order of widening, that has numbers of its own within the limit on margins. The group that was asked about is tried first. There are no numbers only if it and every wider group fail that test.
+- Its `scope` names a group that has just those numbers. That's the group that was asked about, or a wider one, and it's marked as pooled exactly when it's wider. If several of those groups have the very same range, it's only tested that a figure names the first.
+- Its caption is proved word for word, and begins by naming that scope. If it's pooled, the reason is "too wide a margin" exactly when the group that was asked about has numbers of its own.
+- The caption's second sentence has the counts of the numbers beside it, with their commas, and the edition's years. It's left out exactly when the edition is stored as having been released without counts.
 - No figure or comparison has a margin over its edition's limit.
 - A comparison's direction is `rose` exactly when `from_pay`'s dollars are more than its margin's, and `fell` exactly when they're less than minus its margin's. One that was stored without a margin has neither field.
 - A comparison gives its edition's two years. Its differences are those between its three pays, and its percentages are to the nearest hundredth. `advertisements_in_scope` is the count in its scope's range.
@@ -139,10 +141,11 @@ The limits on pay, methods, names and titles apply only to what's sent. Older da
 
 **A released edition**
 - No route edits or removes it or its guide. The store also checks that on every write.
-- Once the caller is known, its own route and those for its figures, comparisons and basket can read nothing in the store but those two rows. Its item in the list of editions is made from just those rows too.
+- Once the caller is known, its own route and those for its figures, comparisons and basket can reach the store only through `read_edition` in src/access.stet. The lookup there returns just the stored edition and its guide.
+- Its item in the list of editions is made from just those two.
 
 **A batch of nodes** (`save_nodes` in src/hierarchy_routes.stet)
-- It changes a node's parent only if it gives that node a parent or null, and then saves just what it gave. A new node that's given neither is a root.
+- A node's parent changes only if the batch gives it a parent or null, and it then becomes the one that was given. A new node that's given neither is a root.
 
 **What any route can store** (`rules` in src/state.stet, which the store also checks on every write)
 - An advertisement that's added, or whose pay is changed, has both ends of its pay within the limit. So its salary is within it too.
@@ -150,7 +153,7 @@ The limits on pay, methods, names and titles apply only to what's sent. Older da
 - A node's name or an edition's title that's added or changed has no control characters.
 
 **A draft is hidden**
-- The lookup behind those routes answers someone who isn't signed in just as it would if the draft didn't exist, refusals included. It always opens a released edition.
+- The lookup behind an edition's routes answers someone who isn't signed in just as it would if the draft didn't exist, refusals included. It always opens a released edition.
 - The list of editions gives them only released ones.
 
 **Where the proofs stop**
@@ -162,11 +165,13 @@ The limits on pay, methods, names and titles apply only to what's sent. Older da
 **Checked on every write:** only an editor or an admin releases an edition, and every code that's referred to is defined.
 
 **Only tested**
+- That advertisements and names are stored as they were sent, and that an advertisement whose id is sent again is replaced and not counted twice.
 - That a draft's route uses the years that were asked for and saves that guide, and that the other routes pass on the caller, the edition and the group that were asked for.
+- That `read_edition` calls the proved lookup, and passes on its answer and nothing else. Hiding drafts depends on that, and so does keeping new data out of a released edition's replies.
 - That a null `parent` is told from a missing one as JSON is read, and that sending a list back restores it.
 - The number of each period in a year.
 - That an edition's own reply shows its limits and its count of passing ranges, and that a draft gets `too_uncertain` when none passes.
-- That releasing an edition marks it as released with counts, and that one which an earlier build released is read as unmarked.
+- That a new release is stored as having counts in its captions, and that one from before captions gave counts is read as having none.
 - Paging, including that no item is left out and that cursors don't give a draft away.
 - Just where the limits on pay and on characters fall, since the routes and the store's rules share those two tests. Also that input outside the limits gets 400 with its `field`, and that input inside them is accepted.
 - That a released edition's replies stay the same as time passes and after a restart, that data from before the limits still works, and that editions which earlier builds released reply with the same bytes. So does a draft from before margins, apart from the counts in its captions.
