@@ -1,0 +1,2 @@
+
+2567434581 97592 15 2 4672
