@@ -48,3 +48,10 @@ test "editions from before the new weights reply the same, even once the draft i
     }
   })
 }
+
+test "a new draft from the same advertisements has the new mix" {
+  with_stored(data_files, boss => {
+    found = boss.get("{drafted(boss)}/comparisons/nurse/wa")
+    expect found.text_at("change.direction") == "no_clear_change"
+  })
+}

@@ -1,4 +1,5 @@
 import server/scenarios { TestClient, anonymous }
+import ./nurses { advertise_many, comparison, figure, with_employers }
 import ./scenes { advertise, define, drafted, with_board }
 
 with scenarios
@@ -90,5 +91,60 @@ test "amounts are to the nearest dollar, and percentages to the nearest hundredt
     expect found.json_at("change.from_pay") == `{"dollars":2988,"percent":2.99}`
     expect found.json_at("change.from_mix") == `{"dollars":-6327,"percent":-6.33}`
     expect found.json_at("change.total") == `{"dollars":-3339,"percent":-3.34}`
+  })
+}
+
+// Five Perth employers raise pay by 10%, though the fifth advertises only once a year. Five in the
+// outback cut it by 10%.
+fn with_rise_and_cut(scene: fn(TestClient)) {
+  with_employers(20, ann => {
+    for (year, perth, outback) in [(2025, 100_000, 100_000), (2026, 110_000, 90_000)] {
+      for employer in 1..=5 {
+        count = if employer == 5 { 1 } else { 200 }
+        advertise_many(ann, "perth", year, employer, List.filled(count, perth))
+        advertise_many(ann, "outback", year, employer + 5, List.filled(4, outback))
+      }
+    }
+
+    scene(ann)
+  })
+}
+
+// WA's three pays, its margin and its direction, in a new draft.
+fn wa_change(ann: TestClient) -> (Int, Int, Int, Int, Text) {
+  found = comparison(ann, drafted(ann), "wa")
+  (
+    found.int_at("change.base_pay"),
+    found.int_at("change.pay_at_base_mix"),
+    found.int_at("change.current_pay"),
+    found.int_at("change.margin.dollars"),
+    found.text_at("change.direction"),
+  )
+}
+
+test "an employer that advertises little doesn't shrink its job's part in the mix" {
+  with_rise_and_cut(ann => {
+    expect wa_change(ann) == (100_000, 100_000, 100_000, 0, "no_clear_change")
+    perth = figure(ann, drafted(ann), "perth")
+    expect perth.int_at("range.cap") == 1 and perth.int_at("range.weight") == 5
+
+    advertise_many(ann, "perth", 2025, 5, List.filled(10, 100_000))
+    expect wa_change(ann) == (100_000, 100_000, 100_000, 0, "no_clear_change")
+  })
+}
+
+test "a job's part in each year's mix is its count of independent employers" {
+  with_rise_and_cut(ann => {
+    advertise_many(ann, "perth", 2025, 5, List.filled(10, 100_000))
+    for employer in 11..=20 { advertise_many(ann, "perth", 2025, employer, [100_000]) }
+    for at in 0..5 {
+      advertise_many(ann, "outback", 2026, 6 + at, List.filled(4, 80_000 + 5_000 * at))
+    }
+
+    expect wa_change(ann) == (100_000, 105_000, 100_000, 2_500, "rose")
+
+    owned = ["e11 < e1", "e12 < e1", "e13 < e1", "e14 < e1", "e15 < e1"]
+    expect define(ann, "employers", owned).status() == 200
+    expect wa_change(ann) == (100_000, 103_333, 100_000, 3_334, "no_clear_change")
   })
 }

@@ -21,8 +21,8 @@ pub fn advertise_many(ann: TestClient, region: Str, year: Int, employer: Int, sa
   expect load(ann, ads).status() == 200
 }
 
-// Perth has many employers whose pay is close, and the outback a few whose pay is far apart.
-pub fn with_nurses(scene: fn(TestClient)) {
+// The board has this many employers, and no advertisements yet.
+pub fn with_employers(count: Int, scene: fn(TestClient)) {
   with_server(() => {
     ann = hire("ann", "analyst")
     _ = ann.post("/hierarchies/occupations", `{"nodes":[{"code":"nurse","name":"Nurses"}]}`)
@@ -32,9 +32,15 @@ pub fn with_nurses(scene: fn(TestClient)) {
       `{"code":"outback","name":"Outback","parent":"wa"}`,
     ]
     _ = ann.post("/hierarchies/regions", "\{\"nodes\":[{nodes.join(",")}]}")
-    employers = List.filled_by(25, at => "e{at + 1}")
+    employers = List.filled_by(count, at => "e{at + 1}")
     _ = define(ann, "employers", employers.map(code => code[..]))
+    scene(ann)
+  })
+}
 
+// Perth has many employers whose pay is close, and the outback a few whose pay is far apart.
+pub fn with_nurses(scene: fn(TestClient)) {
+  with_employers(25, ann => {
     advertise(ann, "perth", 2025, List.filled_by(25, at => 80_000 + 500 * (at + 1)))
     advertise(ann, "perth", 2026, List.filled_by(25, at => 84_000 + 500 * (at + 1)))
     advertise(ann, "outback", 2025, [90_000, 100_000, 110_000, 120_000, 130_000])
