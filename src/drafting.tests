@@ -81,11 +81,11 @@ fn model_margin(jobs: [BasketJob]) -> Int? {
   var squares = 0.0
   for job in jobs {
     for range in [job.base, job.current] {
-      squares += F64((try range.margin) * job.base.weight).powi(2)
+      squares += F64((try range.margin) * job.base.employers).powi(2)
     }
   }
 
-  (squares.sqrt() / F64(jobs.sum(job => job.base.weight))).ceil().to_int()
+  (squares.sqrt() / F64(jobs.sum(job => job.base.employers))).ceil().to_int()
 }
 
 fn expect_model(parents: Parents, ads: [Ad], base_year: Int, method: Method) {
@@ -110,11 +110,11 @@ fn expect_model(parents: Parents, ads: [Ad], base_year: Int, method: Method) {
     change = guide.changes.get(group) else continue
     expect change.jobs == jobs.size
     expect change.advertisements == jobs.sum(job => job.current.advertisements)
-    expect change.base_pay == model_average(jobs.map(job => (job.base.middle, job.base.weight)))
+    expect change.base_pay == model_average(jobs.map(job => (job.base.middle, job.base.employers)))
     expect change.pay_at_base_mix
-      == model_average(jobs.map(job => (job.current.middle, job.base.weight)))
+      == model_average(jobs.map(job => (job.current.middle, job.base.employers)))
     expect change.current_pay
-      == model_average(jobs.map(job => (job.current.middle, job.current.weight)))
+      == model_average(jobs.map(job => (job.current.middle, job.current.employers)))
     expect change.margin is some(margin) and margin == model_margin(jobs)
   }
 }

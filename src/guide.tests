@@ -187,6 +187,24 @@ test "whichever jobs are advertised, the change in pay is the rise that they all
   }
 }
 
+test "how often employers advertise never moves the mix" (seed: u64) {
+  var rng = random.new(seed)
+  years = List.filled_by(2, _ => Region.all.flat_map(region => {
+    team = List.filled_by(3 + rng.below(4), at => Employer(at))
+    paying(50 + rng.below(11), from_each(:nurse, region, team))
+  }))
+
+  busier = years.map(ads => ads.flat_map(ad => List.filled(1 + rng.below(20), ad)))
+  for region in Region.all {
+    pays = [years, busier].map(ads => {
+      found = compared(ads[0], ads[1], group(:nurse, region)) else panic("each job has a team")
+      (found.change.base_pay, found.change.pay_at_base_mix, found.change.current_pay)
+    })
+
+    expect pays[0] == pays[1]
+  }
+}
+
 test "a comparison is of the first wider group whose margin is within the limit" (seed: u64) {
   var rng = random.new(seed)
   ads = List.filled_by(160, _ => Ad {

@@ -7,6 +7,8 @@ import ./ranges { Margin, Method, Range, is_within_limit }
 // it moves when the mix of jobs inside its pool does.
 pub data BasketJob { job: Group, base: Range, current: Range }
 
+fn BasketJob.has_employers(self) -> Bool { @base.employers >= 1 and @current.employers >= 1 }
+
 // Each pay is an average of the jobs' middle salaries.
 pub data Change {
   jobs: Int,
@@ -47,23 +49,24 @@ pub fn Change.direction(self) -> Direction? {
   :no_clear_change
 }
 
-// Whether each pay is these jobs' weighted average, to the nearest dollar.
+// Whether each pay is these jobs' average, to the nearest dollar, with each job counted once for
+// each of its employers.
 pub spec fn Change.sums_up(self, basket: [BasketJob]) -> Bool {
   opaque
 
-  base_weight = basket.sum(job => job.base.weight)
+  base_weight = basket.sum(job => job.base.employers)
   @jobs == basket.size
     and @advertisements == basket.sum(job => job.current.advertisements)
-    and is_nearest(@base_pay, basket.sum(job => job.base.weight * job.base.middle), base_weight)
+    and is_nearest(@base_pay, basket.sum(job => job.base.employers * job.base.middle), base_weight)
     and is_nearest(
       @pay_at_base_mix,
-      basket.sum(job => job.base.weight * job.current.middle),
+      basket.sum(job => job.base.employers * job.current.middle),
       base_weight,
     )
     and is_nearest(
       @current_pay,
-      basket.sum(job => job.current.weight * job.current.middle),
-      basket.sum(job => job.current.weight),
+      basket.sum(job => job.current.employers * job.current.middle),
+      basket.sum(job => job.current.employers),
     )
 }
 
@@ -73,21 +76,26 @@ pub spec fn is_margin_of(basket: [BasketJob], found: Margin?) -> Bool {
 
   basket.all(job => has_margins(job))
     and found is some(margin)
-    and is_root_over(margin, basket.sum(job => squares_of(job)), basket.sum(job => job.base.weight))
+    and is_root_over(
+      margin,
+      basket.sum(job => squares_of(job)),
+      basket.sum(job => job.base.employers),
+    )
 }
 
 spec fn has_margins(job: BasketJob) -> Bool {
   job.base.margin is not none and job.current.margin is not none
 }
 
-// The squares of both years' margins, each of which is first multiplied by the base year's weight.
+// The squares of both years' margins, each of which is first multiplied by the base year's count of
+// employers.
 spec fn squares_of(job: BasketJob) -> Int {
   opaque
 
   claim result >= 0
 
-  square((job.base.margin else 0) * job.base.weight)
-    + square((job.current.margin else 0) * job.base.weight)
+  square((job.base.margin else 0) * job.base.employers)
+    + square((job.current.margin else 0) * job.base.employers)
 }
 
 spec fn square(n: Int) -> Int { n * n }
@@ -102,7 +110,7 @@ spec fn is_root_over(margin: Int, squares: Int, weight: Int) -> Bool {
 // A job's part in a mix is its weight after the cap, so that an employer who floods the board with
 // one job can't take over the mix.
 pub fn compare(basket: [BasketJob]) -> Change {
-  require not basket.is_empty()
+  require not basket.is_empty(), basket.all(job => job.has_employers())
   claim result.sums_up(basket)
   claim is_margin_of(basket, result.margin)
 
@@ -111,7 +119,7 @@ pub fn compare(basket: [BasketJob]) -> Change {
   claim if basket.all(job => job.current.middle <= job.base.middle) { result.from_pay() <= 0 }
 
   // However pay has moved, none of it is put down to a mix that stayed the same.
-  claim if basket.all(job => job.current.weight == job.base.weight) { result.from_mix() == 0 }
+  claim if basket.all(job => job.current.employers == job.base.employers) { result.from_mix() == 0 }
 
   base_weight = basket.sum(job => job.base.weight)
   current_weight = basket.sum(job => job.current.weight)
@@ -173,24 +181,24 @@ fn average(total: Int, weight: Int) -> Salary { (total + weight / 2) / weight }
 // Whatever a guide holds that sums up some jobs, it never passes off a change of mix as one of pay,
 // or the other way round.
 pub proof fn pay_and_mix_are_apart(change: Change, basket: [BasketJob]) {
-  require not basket.is_empty(), change.sums_up(basket)
+  require not basket.is_empty(), basket.all(job => job.has_employers()), change.sums_up(basket)
   claim if basket.all(job => job.current.middle >= job.base.middle) { change.from_pay() >= 0 }
   claim if basket.all(job => job.current.middle <= job.base.middle) { change.from_pay() <= 0 }
-  claim if basket.all(job => job.current.weight == job.base.weight) { change.from_mix() == 0 }
+  claim if basket.all(job => job.current.employers == job.base.employers) { change.from_mix() == 0 }
 
   // With the same weights, both pays round the same average. Without this the proof is slow.
-  if basket.all(job => job.current.weight == job.base.weight) {
-    sum_same(basket, job => job.current.weight, job => job.base.weight)
+  if basket.all(job => job.current.employers == job.base.employers) {
+    sum_same(basket, job => job.current.employers, job => job.base.employers)
     sum_same(
       basket,
-      job => job.current.weight * job.current.middle,
-      job => job.base.weight * job.current.middle,
+      job => job.current.employers * job.current.middle,
+      job => job.base.employers * job.current.middle,
     )
     one_is_nearest(
       change.current_pay,
       change.pay_at_base_mix,
-      basket.sum(job => job.base.weight * job.current.middle),
-      basket.sum(job => job.base.weight),
+      basket.sum(job => job.base.employers * job.current.middle),
+      basket.sum(job => job.base.employers),
     )
   }
 }
@@ -205,14 +213,14 @@ proof fn one_is_nearest(a: Int, b: Int, total: Int, weight: Int) {
 pub proof fn clear_changes_are_real(change: Change, basket: [BasketJob]) {
   require not basket.is_empty(), change.sums_up(basket), is_margin_of(basket, change.margin)
 
-  spec rise = basket.sum(job => job.base.weight * job.current.middle)
-    - basket.sum(job => job.base.weight * job.base.middle)
+  spec rise = basket.sum(job => job.base.employers * job.current.middle)
+    - basket.sum(job => job.base.employers * job.base.middle)
   spec squares = basket.sum(job => squares_of(job))
   claim if change.direction() == :rose { rise > 0 and square(rise) > squares }
   claim if change.direction() == :fell { rise < 0 and square(rise) > squares }
 
   margin = change.margin else return
-  weight = basket.sum(job => job.base.weight)
+  weight = basket.sum(job => job.base.employers)
   prove squares <= square(margin * weight)
   outweighs(rise, change.from_pay(), margin, weight)
 }
