@@ -20,6 +20,7 @@
 14. No figure or comparison has a margin over its edition's limit.
 15. A caption's counts are those of the figure or comparison that it stands beside.
 16. A caption begins by naming the group that it describes.
+17. A job's part in a mix depends only on how many independent employers advertised each job.
 
 Rules 9 to 11 are about what's sent. Older rows that break them still open and are used, and a new guide copies the names as they are.
 

@@ -51,7 +51,7 @@ The figure says that it was pooled, from where, and on what evidence:
 - **Pooling.** A group is an occupation in a region, with everything below either. If it has fewer than `min_employers`, each wider region is tried, and then the next wider occupation, starting again from the group's own region. A group whose margin is over the draft's limit is passed over in the same way. If none passes, `scope` and `range` are null.
 - **Weight.** No employer counts as more than `cap` advertisements, which is the largest whole number that keeps every employer within `max_share_percent` of the total `weight`. If it has more, they share that weight evenly. When nobody has to be held back, `cap` is the most that any employer has.
 - **Range.** `lower`, `middle` and `upper` are the lowest salaries with at least 25%, 50% and 75% of the weight at or below them.
-- **Comparison.** A job is an exact occupation and region. The basket is the jobs that have enough employers of their own in both years, and a group with none is widened as above. Each pay below is a weighted average of those jobs' middle salaries, to the nearest dollar, so it isn't the same as the group's `middle`.
+- **Comparison.** A job is an exact occupation and region. The basket is the jobs that have enough employers of their own in both years, and a group with none is widened as above. A job's part in a year's mix is its range's `employers` for that year, however often they advertised. Each pay below is the average of those jobs' middle salaries in one of the mixes, to the nearest dollar, so it isn't the same as the group's `middle`.
 
 | Field | Meaning |
 |-|-|
@@ -68,7 +68,7 @@ The figure says that it was pooled, from where, and on what evidence:
 A margin is a rough guide to chance variation within the scope that's named. It can't show how that scope differs from the group that was asked about, or from jobs that were never advertised.
 
 - **A range's `margin`** is how far its middle may be off, in whole dollars. Let p be 100 divided by the square root of its `employers`, rounded up, and at most 50. The margin is half the gap, rounded up, between the lowest salaries with at least (50 − p)% and (50 + p)% of the weight at or below them.
-- **A comparison's `margin`** comes from those of its jobs. Each year's margin is multiplied by the job's weight in the base year, and squared. The square root of their total is divided by the jobs' total weight in the base year, and only that result is rounded up.
+- **A comparison's `margin`** comes from those of its jobs. Each year's margin is multiplied by the job's `employers` in the base year, and squared. The square root of their total is divided by the total of the jobs' `employers` in the base year, and only that result is rounded up.
 - **A draft may limit either.** `max_margin_percent` limits a figure's margin as a percentage of its `middle`, and `max_change_margin_percent` a comparison's as a percentage of its `base_pay`. Each is a whole number from 1 to 100, or is left out or null for no limit. A margin that's just at the limit passes. If the group that was asked about is passed over for its margin, the caption says that it has "too wide a margin".
 - **A limit only decides which scope is shown.** A job with a wide margin stays in the basket, and counts in wider figures and comparisons, and in `advertisements_in_scope`. An edition's `ranges` counts those that pass. If some group has enough employers but no range passes, the draft gets 409 `too_uncertain`. It's accepted even if no comparison passes.
 - **An edition that was drafted before margins** has no `margin` or `direction`, and can still be released. Once a guide with margins has been drafted, a build from before them refuses the data, so take a backup first.
@@ -123,9 +123,9 @@ The limits on pay, methods, names and titles apply only to what's sent. Older da
 - The lower, middle and upper figures are in order, and are the quartiles of those advertisements' salaries under exactly those weights, with nothing rounded.
 - Each range has a margin, and it's the one that the rule above gives under those weights. The guide's count of passing ranges is the count of those within the limit.
 - The basket has each job that enough owners advertised in both years, once, and no other. Each job's two ranges, one for each year, are worked out as above from just that job's advertisements.
-- A group's comparison covers just the basket's jobs that are in it, and each of its three pays is their weighted average to the nearest dollar. It has a margin, and that's the one that the rule above gives for those jobs.
+- A group's comparison covers just the basket's jobs that are in it, and each of its three pays is their average to the nearest dollar, with each job counted once for each owner that advertised it in the mix's year. It has a margin, and that's the one that the rule above gives for those jobs.
 - Rounding never makes a change look clear. If pay is said to have risen or fallen, the unrounded change at the base year's mix goes that way, and is larger than the comparison's unrounded margin.
-- If none of those jobs has a higher middle salary, `from_pay` shows no rise, and likewise for a fall. If their weights are the same in both years, `from_mix` is zero. The mix is of jobs, and not of employers: if better payers advertise more of one job, that can show as a rise in pay though no employer pays more.
+- If none of those jobs has a higher middle salary, `from_pay` shows no rise, and likewise for a fall. If each has as many employers in one year as in the other, `from_mix` is zero. The mix is of jobs, and not of employers: if better payers advertise more of one job, that can show as a rise in pay though no employer pays more.
 - A salary is the middle of its band times the periods in a year, to the nearest dollar.
 
 **A reply, from its guide**

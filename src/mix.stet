@@ -54,14 +54,14 @@ pub fn Change.direction(self) -> Direction? {
 pub spec fn Change.sums_up(self, basket: [BasketJob]) -> Bool {
   opaque
 
-  base_weight = basket.sum(job => job.base.employers)
+  base_count = basket.sum(job => job.base.employers)
   @jobs == basket.size
     and @advertisements == basket.sum(job => job.current.advertisements)
-    and is_nearest(@base_pay, basket.sum(job => job.base.employers * job.base.middle), base_weight)
+    and is_nearest(@base_pay, basket.sum(job => job.base.employers * job.base.middle), base_count)
     and is_nearest(
       @pay_at_base_mix,
       basket.sum(job => job.base.employers * job.current.middle),
-      base_weight,
+      base_count,
     )
     and is_nearest(
       @current_pay,
@@ -107,8 +107,8 @@ spec fn is_root_over(margin: Int, squares: Int, weight: Int) -> Bool {
   square(margin * weight) >= squares and (margin == 0 or square((margin - 1) * weight) < squares)
 }
 
-// A job's part in a mix is its weight after the cap, so that an employer who floods the board with
-// one job can't take over the mix.
+// A job's part in a mix is its count of independent employers, so no employer can move the mix by
+// advertising more or less. A range's `weight` won't do, since its cap can hang on one employer.
 pub fn compare(basket: [BasketJob]) -> Change {
   require not basket.is_empty(), basket.all(job => job.has_employers())
   claim result.sums_up(basket)
@@ -121,22 +121,25 @@ pub fn compare(basket: [BasketJob]) -> Change {
   // However pay has moved, none of it is put down to a mix that stayed the same.
   claim if basket.all(job => job.current.employers == job.base.employers) { result.from_mix() == 0 }
 
-  base_weight = basket.sum(job => job.base.weight)
-  current_weight = basket.sum(job => job.current.weight)
+  base_count = basket.sum(job => job.base.employers)
+  current_count = basket.sum(job => job.current.employers)
   Change {
     jobs: basket.size,
     advertisements: basket.sum(job => job.current.advertisements),
-    base_pay: average(basket.sum(job => job.base.weight * job.base.middle), base_weight),
-    pay_at_base_mix: average(basket.sum(job => job.base.weight * job.current.middle), base_weight),
+    base_pay: average(basket.sum(job => job.base.employers * job.base.middle), base_count),
+    pay_at_base_mix: average(
+      basket.sum(job => job.base.employers * job.current.middle),
+      base_count,
+    ),
     current_pay: average(
-      basket.sum(job => job.current.weight * job.current.middle),
-      current_weight,
+      basket.sum(job => job.current.employers * job.current.middle),
+      current_count,
     ),
     margin: margin_of(basket),
   }
 }
 
-// Both years' margins count at the base year's weight, as their salaries do in `from_pay`.
+// Both years' margins count in the base year's mix, as their salaries do in `from_pay`.
 fn margin_of(basket: [BasketJob]) -> Margin {
   claim is_margin_of(basket, result)
 
@@ -144,12 +147,12 @@ fn margin_of(basket: [BasketJob]) -> Margin {
   for at, job in basket {
     invariant squares == basket[..at].sum(done => squares_of(done))
 
-    base = i128(job.base.weight) * (job.base.margin else panic("a new range has a margin"))
-    current = i128(job.base.weight) * (job.current.margin else panic("a new range has a margin"))
+    base = i128(job.base.employers) * (job.base.margin else panic("a new range has a margin"))
+    current = i128(job.base.employers) * (job.current.margin else panic("a new range has a margin"))
     squares += base * base + current * current
   }
 
-  root_over(squares, basket.sum(job => job.base.weight))
+  root_over(squares, basket.sum(job => job.base.employers))
 }
 
 // The square root of `squares`, divided by `weight` and rounded up. It searches among whole
@@ -186,7 +189,7 @@ pub proof fn pay_and_mix_are_apart(change: Change, basket: [BasketJob]) {
   claim if basket.all(job => job.current.middle <= job.base.middle) { change.from_pay() <= 0 }
   claim if basket.all(job => job.current.employers == job.base.employers) { change.from_mix() == 0 }
 
-  // With the same weights, both pays round the same average. Without this the proof is slow.
+  // With the same mix, both pays round the same average. Without this the proof is slow.
   if basket.all(job => job.current.employers == job.base.employers) {
     sum_same(basket, job => job.current.employers, job => job.base.employers)
     sum_same(

@@ -1,20 +1,20 @@
-type Weight = Int where 5 <= it <= 5_000
+type Employers = Int where 5 <= it <= 5_000
 
-// Each pair is a middle salary and a weight.
-fn basket_job(base: (Salary, Weight), current: (Salary, Weight)) -> BasketJob {
+// Each pair is a middle salary and a count of employers.
+fn basket_job(base: (Salary, Employers), current: (Salary, Employers)) -> BasketJob {
   job = Group { occupation: "nurse", region: "perth" }
   BasketJob { job, base: flat_range(base.0, base.1), current: flat_range(current.0, current.1) }
 }
 
-fn flat_range(pay: Salary, weight: Weight) -> Range {
+fn flat_range(pay: Salary, employers: Employers) -> Range {
   Range {
     lower: pay,
     middle: pay,
     upper: pay,
-    employers: 5,
-    advertisements: weight,
-    cap: weight / 5,
-    weight,
+    employers,
+    advertisements: 5_000,
+    cap: 1_000,
+    weight: 5_000,
     margin: 0,
   }
 }
@@ -27,22 +27,22 @@ test "every job can get a rise while the average falls" {
   expect (change.from_pay(), change.from_mix(), change.total()) == (3_500, -21_000, -17_500)
 }
 
-test "a change of mix alone is no change in pay" (jobs: List<(Salary, Weight, Weight)>) {
+test "a change of mix alone is no change in pay" (jobs: List<(Salary, Employers, Employers)>) {
   if jobs.is_empty() { return }
   change = compare(jobs.map(((pay, before, after)) => basket_job((pay, before), (pay, after))))
   expect change.from_pay() == 0 and change.from_mix() == change.total()
 }
 
-test "a change of pay alone is no change in mix" (jobs: List<(Salary, Salary, Weight)>) {
+test "a change of pay alone is no change in mix" (jobs: List<(Salary, Salary, Employers)>) {
   if jobs.is_empty() { return }
   change =
-    compare(jobs.map(((before, after, weight)) => basket_job((before, weight), (after, weight))))
+    compare(jobs.map(((before, after, count)) => basket_job((before, count), (after, count))))
   expect change.from_mix() == 0 and change.from_pay() == change.total()
 }
 
 test "each average is to the nearest dollar, and a half goes up" {
-  (weight, extra) = each((5, 1), (6, 0), (9, 0))
-  low = basket_job((60_000, weight), (70_000, 5))
+  (count, extra) = each((5, 1), (6, 0), (9, 0))
+  low = basket_job((60_000, count), (70_000, 5))
   change = compare([low, basket_job((60_001, 5), (70_001, 10))])
   expect change.base_pay == 60_000 + extra and change.pay_at_base_mix == 70_000 + extra
   expect change.current_pay == 70_001
@@ -56,7 +56,7 @@ fn with_margins(job: BasketJob, base: Margin, current: Margin) -> BasketJob {
   }
 }
 
-test "both years' margins count at the base year's weight" {
+test "both years' margins count in the base year's mix" {
   nurses = with_margins(basket_job((100_000, 30), (104_000, 10)), 1_000, 2_000)
   carers = with_margins(basket_job((60_000, 10), (62_000, 500)), 2_000, 0)
 
