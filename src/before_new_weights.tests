@@ -49,9 +49,11 @@ test "editions from before the new weights reply the same, even once the draft i
   })
 }
 
-test "a new draft from the same advertisements has the new mix" {
+test "a new draft from the same advertisements has the new mix and margins" {
   with_stored(data_files, boss => {
-    found = boss.get("{drafted(boss)}/comparisons/nurse/wa")
+    edition = drafted(boss)
+    found = boss.get("{edition}/comparisons/nurse/wa")
     expect found.text_at("change.direction") == "no_clear_change"
+    expect boss.get("{edition}/figures/carer/perth").int_at("range.margin") == 7_500
   })
 }

@@ -1,7 +1,9 @@
 // Tests of margins and their limits, through the routes that draft and read an edition.
 import json
 import server/scenarios { Reply, TestClient, anonymous, power_loss, start }
-import ./nurses { advertise, advertise_many, comparison, figure, path_of, send_draft, with_nurses }
+import ./nurses {
+  advertise, advertise_many, comparison, figure, path_of, send_draft, with_employers, with_nurses,
+}
 import ./scenes { define, drafted, hire }
 
 with scenarios
@@ -230,5 +232,41 @@ test "a released edition keeps its margins and limits after a power failure" {
     power_loss()
     start([])
     expect paths.map(path => anonymous().get(path).body) == released
+  })
+}
+
+test "employers with little of the weight can't wipe out a margin" {
+  with_employers(125, ann => {
+    for employer in 1..=5 {
+      advertise_many(ann, "perth", 2026, employer, List.filled(1_000, 40_000 + 20_000 * employer))
+    }
+
+    expect middle_and_margin(figure(ann, drafted(ann), "perth")) == (100_000, 40_000)
+
+    for employer in 6..=125 {
+      advertise_many(ann, "perth", 2026, employer, [
+        if employer % 2 == 0 { 50_000 } else { 150_000 },
+      ])
+    }
+
+    found = figure(ann, drafted(ann), "perth")
+    expect middle_and_margin(found) == (100_000, 40_000)
+    expect ["employers", "cap", "weight"].map(name => found.int_at("range.{name}"))
+      == [125, 1_000, 5_120]
+
+    refused = send_draft(ann, 2026, `{"max_margin_percent":1}`)
+    expect refused.status() == 409 and refused.text_at("error") == "too_uncertain"
+  })
+}
+
+test "a margin is wider when the weights are uneven" {
+  with_employers(25, ann => {
+    advertise(ann, "perth", 2026, List.filled_by(25, at => 81_000 + 1_000 * at))
+    expect middle_and_margin(figure(ann, drafted(ann), "perth")) == (93_000, 5_000)
+
+    advertise_many(ann, "perth", 2026, 1, List.filled(100, 81_000))
+    found = figure(ann, drafted(ann), "perth")
+    expect middle_and_margin(found) == (90_000, 7_500)
+    expect found.int_at("range.cap") == 6 and found.int_at("range.weight") == 30
   })
 }
