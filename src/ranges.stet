@@ -92,6 +92,28 @@ pub proof fn nobody_has_a_majority(range: Range, offers: [Offer], method: Method
   }
 }
 
+// Allowing for uneven weights never narrows a margin. It's at least half the gap between the ends
+// that the count of employers alone would give.
+pub proof fn margin_is_never_narrower(
+  range: Range,
+  offers: [Offer],
+  method: Method,
+  spread: Int,
+  low: Int,
+  high: Int,
+) {
+  require range.describes(offers, method)
+  require is_even_spread(spread, range.employers), are_ends(offers, range.cap, spread, low, high)
+  claim range.margin is some(margin) and 2 * margin >= high - low
+
+  prove every wider: Int, below: Int, above: Int {
+    if are_margin_ends(offers, range.cap, wider, below, above) { below <= low and high <= above }
+  } by {
+    even_spread_is_least(offers, range.cap, spread, wider)
+    ends_move_apart(offers, range.cap, spread, low, high, wider, below, above)
+  }
+}
+
 // Whether there's a range exactly if the offers come from enough employers, and it describes them.
 pub spec fn is_range_of(found: Range?, offers: [Offer], method: Method) -> Bool {
   match found {
@@ -108,6 +130,10 @@ spec fn count_from(offers: [Offer], employer: Int) -> Int {
 
 spec fn weight_of(offers: [Offer], cap: Int) -> Int {
   employers_in(offers).sum(employer => min(count_from(offers, employer), cap))
+}
+
+spec fn squares_of(offers: [Offer], cap: Int) -> Int {
+  employers_in(offers).sum(employer => square(min(count_from(offers, employer), cap)))
 }
 
 // The weight of one employer's offers that pay at most `salary`. Its own is spread evenly over all
@@ -141,8 +167,12 @@ spec fn is_margin_of(offers: [Offer], cap: Int, margin: Int) -> Bool {
 spec fn are_margin_ends(offers: [Offer], cap: Int, spread: Int, low: Int, high: Int) -> Bool {
   opaque
 
-  is_spread(spread, employers_in(offers).size)
-    and is_quantile(offers, cap, 50 + spread, high)
+  is_spread(spread, weight_of(offers, cap), squares_of(offers, cap))
+    and are_ends(offers, cap, spread, low, high)
+}
+
+spec fn are_ends(offers: [Offer], cap: Int, spread: Int, low: Int, high: Int) -> Bool {
+  is_quantile(offers, cap, 50 + spread, high)
     and if spread == 50 {
       is_lowest(offers, low)
     } else {
@@ -150,12 +180,23 @@ spec fn are_margin_ends(offers: [Offer], cap: Int, spread: Int, low: Int, high: 
     }
 }
 
-// Whether it's 100 over the square root of the count, rounded up, or 50 if that's less.
-spec fn is_spread(spread: Int, count: Int) -> Bool {
+// Whether it's 100 times the square root of `squares` over `weight`, rounded up, or 50 if that's
+// less.
+spec fn is_spread(spread: Int, weight: Int, squares: Int) -> Bool {
+  1 <= spread <= 50
+    and square((spread - 1) * weight) < 10_000 * squares
+    and (spread == 50 or square(spread * weight) >= 10_000 * squares)
+}
+
+// The spread if all of the employers weighed the same, which is 100 over the square root of their
+// count, rounded up, or 50 if that's less.
+spec fn is_even_spread(spread: Int, count: Int) -> Bool {
   1 <= spread <= 50
     and (spread - 1) * (spread - 1) * count < 10_000
     and (spread == 50 or spread * spread * count >= 10_000)
 }
+
+spec fn square(n: Int) -> Int { n * n }
 
 spec fn is_lowest(offers: [Offer], salary: Int) -> Bool {
   offers.any(offer => offer.salary == salary) and offers.all(offer => offer.salary >= salary)
@@ -211,7 +252,7 @@ type Spread = Int where 1 <= it <= 50
 // How many percent of the weight a margin takes in, on each side of the middle. It's 100 over the
 // square root of the count, rounded up. Comparing squares keeps that exact.
 fn spread_for(employers: Size) -> Spread {
-  claim is_spread(result, employers)
+  claim is_even_spread(result, employers)
 
   for spread in 1..50 {
     if spread * spread * employers >= 100 * 100 { return spread }

@@ -1,3 +1,5 @@
+import random
+
 // Each inner list is one employer's salaries.
 fn offers_of(employers: [List<Salary>]) -> List<Offer> {
   var offers = List<Offer>()
@@ -108,7 +110,12 @@ fn model(employers: [List<Salary>], share: Int) -> (Int, Int, Int, Int, Int?) {
   }
 
   line.sort()
-  p = min((100.0 / F64(employers.size).sqrt()).ceil().to_int() else panic("it's small"), 50)
+  weights = employers.map(salaries => min(salaries.size, cap))
+  var p = 1
+  while p < 50 and (p * weights.sum()).pow(2) < 10_000 * weights.sum(weight => weight.pow(2)) {
+    p += 1
+  }
+
   gap = first_with(line, 50 + p) - first_with(line, 50 - p)
   margin = gap / 2 + gap % 2
   (line[line.size / 4 - 1], line[line.size / 2 - 1], line[line.size * 3 / 4 - 1], cap, margin)
@@ -121,9 +128,7 @@ fn first_with(line: [Int], percent: Int) -> Int {
   line[count - 1]
 }
 
-test "a range agrees with a plain model" (advertisers: Advertisers) {
-  (min_employers, share) = each((2, 100), (2, 50), (3, 40), (4, 25), (5, 20))
-  employers = as_salaries(advertisers)
+fn expect_model(employers: [List<Salary>], min_employers: Int, share: Int) {
   found = range_of(offers_of(employers), Method { min_employers, max_share_percent: share })
   if employers.size < min_employers {
     expect found is none
@@ -131,6 +136,22 @@ test "a range agrees with a plain model" (advertisers: Advertisers) {
     expect found.map(it => (it.lower, it.middle, it.upper, it.cap, it.margin.map(m => Int(m))))
       == model(employers, share)
   }
+}
+
+test "a range agrees with a plain model" (advertisers: Advertisers) {
+  (min_employers, share) = each((2, 100), (2, 50), (3, 40), (4, 25), (5, 20))
+  expect_model(as_salaries(advertisers), min_employers, share)
+}
+
+// The lists above are mostly too short, and their salaries too alike, for p to matter much.
+test "so does a range with a few large employers among many small ones" (seed: u64) {
+  var rng = random.new(seed)
+  employers = List.filled_by(5 + rng.below(60), _ => {
+    count = if rng.below(6) == 0 { 8 } else { 1 + rng.below(2) }
+    List.filled_by(count, _ => Salary(1 + rng.below(1_000)))
+  })
+
+  expect_model(employers, 5, 20)
 }
 
 test "one employer can't drag a figure outside of what the others offer" (

@@ -6,6 +6,10 @@ spec fn exact_weight(employers: [List<Offer>], cap: Int) -> Int {
   employers.sum(offers => min(offers.size, cap))
 }
 
+spec fn exact_squares(employers: [List<Offer>], cap: Int) -> Int {
+  employers.sum(offers => square(min(offers.size, cap)))
+}
+
 // An employer's weight is spread evenly over its offers.
 spec fn own_parts_up_to(offers: [Offer], cap: Int, salary: Int) -> Int {
   in_parts(min(offers.size, cap) * offers.count(offer => offer.salary <= salary), offers.size)
@@ -71,6 +75,22 @@ proof fn same_weight(offers: [Offer], employers: [List<Offer>], cap: Int) {
   )
 }
 
+proof fn same_squares(offers: [Offer], employers: [List<Offer>], cap: Int) {
+  require is_split(offers, employers)
+  claim exact_squares(employers, cap) == squares_of(offers, cap)
+
+  permutation_sum(
+    employers.map(own => employer_of(own)),
+    employers_in(offers),
+    employer => square(min(count_from(offers, employer), cap)),
+  )
+  sum_same(
+    employers,
+    own => square(min(own.size, cap)),
+    own => square(min(count_from(offers, employer_of(own)), cap)),
+  )
+}
+
 proof fn same_counts(offers: [Offer], employers: [List<Offer>], cap: Int) {
   require is_split(offers, employers)
   claim if employers.all(own => own.size <= cap) {
@@ -122,7 +142,8 @@ proof fn same_margin(
   low: Salary,
   high: Salary,
 ) {
-  require is_split(offers, employers), is_spread(spread, employers_in(offers).size)
+  require is_split(offers, employers)
+  require is_spread(spread, exact_weight(employers, cap), exact_squares(employers, cap))
   require is_percentile(employers, cap, 50 + spread, high)
   require if spread == 50 {
     is_lowest(offers, low)
@@ -131,6 +152,9 @@ proof fn same_margin(
   }
 
   claim is_margin_of(offers, cap, (high - low).ceil_div(2))
+
+  same_weight(offers, employers, cap)
+  same_squares(offers, employers, cap)
 
   // Each end is a percentile, except that the one at 0% is just the lowest salary.
   same_percentile(offers, employers, cap, 50 + spread, high)
@@ -179,7 +203,7 @@ pub proof fn same_employers(a: [Offer], b: [Offer]) {
 
 proof fn same_totals(a: [Offer], b: [Offer], cap: Int, salary: Int) {
   require is_permutation(a, b)
-  claim weight_of(a, cap) == weight_of(b, cap)
+  claim weight_of(a, cap) == weight_of(b, cap) and squares_of(a, cap) == squares_of(b, cap)
   claim parts_paying(a, cap, salary) == parts_paying(b, cap, salary)
 
   same_employers(a, b)
@@ -189,6 +213,11 @@ proof fn same_totals(a: [Offer], b: [Offer], cap: Int, salary: Int) {
   }
 
   permutation_sum(employers_in(a), employers_in(b), employer => min(count_from(b, employer), cap))
+  permutation_sum(
+    employers_in(a),
+    employers_in(b),
+    employer => square(min(count_from(b, employer), cap)),
+  )
   permutation_sum(
     employers_in(a),
     employers_in(b),
@@ -204,4 +233,83 @@ pub proof fn weight_is_capped(range: Range, offers: [Offer], method: Method) {
   prove every employer in employers_in(offers) {
     count_from(offers, employer) == numbers.count_of(employer)
   }
+}
+
+// Of all the ways to share out a weight, equal shares have the least total of squares.
+proof fn even_squares_are_least(items: [Int], weight: fn(Int) -> Int) {
+  claim square(items.sum(weight)) <= items.size * items.sum(item => square(weight(item)))
+
+  last = items.last() else return
+  earlier = items[..items.size - 1]
+  even_squares_are_least(earlier, weight)
+  products_are_under_squares(earlier, weight, weight(last))
+}
+
+proof fn products_are_under_squares(items: [Int], weight: fn(Int) -> Int, other: Int) {
+  claim 2 * other * items.sum(weight)
+    <= items.sum(item => square(weight(item))) + items.size * square(other)
+
+  last = items.last() else return
+  products_are_under_squares(items[..items.size - 1], weight, other)
+  prove square(weight(last) - other) >= 0
+}
+
+proof fn even_spread_is_least(offers: [Offer], cap: Int, even: Int, spread: Int) {
+  require is_even_spread(even, employers_in(offers).size)
+  claim if is_spread(spread, weight_of(offers, cap), squares_of(offers, cap)) { even <= spread }
+
+  even_squares_are_least(employers_in(offers), employer => min(count_from(offers, employer), cap))
+  spreads_are_in_order(
+    even,
+    spread,
+    employers_in(offers).size,
+    weight_of(offers, cap),
+    squares_of(offers, cap),
+  )
+}
+
+proof fn spreads_are_in_order(even: Int, spread: Int, count: Int, weight: Int, squares: Int) {
+  require count >= 0, square(weight) <= count * squares, is_even_spread(even, count)
+  claim if is_spread(spread, weight, squares) { even <= spread }
+
+  if is_spread(spread, weight, squares) and spread < even {
+    prove squares >= 1
+    prove spread * spread * count < 10_000
+    prove square(spread * weight) <= spread * spread * count * squares
+  }
+}
+
+proof fn higher_has_more(offers: [Offer], cap: Int, low: Int, high: Int) {
+  require cap >= 1
+  claim if low <= high {
+    parts_paying(offers, cap, low) <= parts_paying(offers, cap, high)
+  }
+
+  if low <= high {
+    sum_le(
+      employers_in(offers),
+      employer => parts_from(offers, employer, cap, low),
+      employer => parts_from(offers, employer, cap, high),
+    )
+  }
+}
+
+proof fn ends_move_apart(
+  offers: [Offer],
+  cap: Int,
+  spread: Int,
+  low: Int,
+  high: Int,
+  wider: Int,
+  below: Int,
+  above: Int,
+) {
+  require cap >= 1, weight_of(offers, cap) >= 1, are_ends(offers, cap, spread, low, high)
+  claim if spread <= wider <= 50 and are_ends(offers, cap, wider, below, above) {
+    below <= low and high <= above
+  }
+
+  higher_has_more(offers, cap, above, high - 1)
+  higher_has_more(offers, cap, low, below - 1)
+  if is_lowest(offers, below) { prove parts_paying(offers, cap, below - 1) == 0 }
 }
