@@ -21,8 +21,11 @@
 15. A caption's counts are those of the figure or comparison that it stands beside.
 16. A caption begins by naming the group that it describes.
 17. A job's part in a mix depends only on how many independent employers advertised each job.
+18. A range's margin is never narrower than if its p came from the count of its employers alone.
 
 Rules 9 to 11 are about what's sent. Older rows that break them still open and are used, and a new guide copies the names as they are.
+
+Rules 17 and 18 are about new drafts. Older editions, drafts included, keep their numbers.
 
 Rule 14 isn't about the basket, which shows each job's ranges however wide their margins are.
 

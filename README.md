@@ -67,10 +67,11 @@ The figure says that it was pooled, from where, and on what evidence:
 
 A margin is a rough guide to chance variation within the scope that's named. It can't show how that scope differs from the group that was asked about, or from jobs that were never advertised.
 
-- **A range's `margin`** is how far its middle may be off, in whole dollars. Let p be 100 divided by the square root of its `employers`, rounded up, and at most 50. The margin is half the gap, rounded up, between the lowest salaries with at least (50 − p)% and (50 + p)% of the weight at or below them.
+- **A range's `margin`** is how far its middle may be off, in whole dollars. Let S be the total of the squares of its independent employers' weights, after the cap. Then p is the smallest whole number for which (p × `weight`)² is at least 10,000 × S, but never over 50. With equal weights, that's 100 divided by the square root of its `employers`, rounded up, and uneven weights can only raise it. The margin is half the gap, rounded up, between the lowest salaries with at least (50 − p)% and (50 + p)% of the weight at or below them.
 - **A comparison's `margin`** comes from those of its jobs. Each year's margin is multiplied by the job's `employers` in the base year, and squared. The square root of their total is divided by the total of the jobs' `employers` in the base year, and only that result is rounded up.
 - **A draft may limit either.** `max_margin_percent` limits a figure's margin as a percentage of its `middle`, and `max_change_margin_percent` a comparison's as a percentage of its `base_pay`. Each is a whole number from 1 to 100, or is left out or null for no limit. A margin that's just at the limit passes. If the group that was asked about is passed over for its margin, the caption says that it has "too wide a margin".
 - **A limit only decides which scope is shown.** A job with a wide margin stays in the basket, and counts in wider figures and comparisons, and in `advertisements_in_scope`. An edition's `ranges` counts those that pass. If some group has enough employers but no range passes, the draft gets 409 `too_uncertain`. It's accepted even if no comparison passes.
+- **Existing editions keep their numbers,** drafts included, even once they're released. Earlier builds took p from the count of `employers` alone, and gave each job its `weight` as its part in a mix. Only a new draft follows the rules above.
 - **An edition that was drafted before margins** has no `margin` or `direction`, and can still be released. Once a guide with margins has been drafted, a build from before them refuses the data, so take a backup first.
 
 ## Captions
@@ -121,7 +122,7 @@ The limits on pay, methods, names and titles apply only to what's sent. Older da
 - A group has a range worked out exactly when the minimum count of distinct ultimate owners advertised in it that year, counting everything below its occupation and region. `employers` is the count of those owners, and `advertisements` the count of those advertisements.
 - Each owner weighs as much as it has advertisements there, up to `cap`. `weight` is their total, and `cap` is within the method's share of it. If any owner is held back, a cap of one more would be over the share.
 - The lower, middle and upper figures are in order, and are the quartiles of those advertisements' salaries under exactly those weights, with nothing rounded.
-- Each range has a margin, and it's the one that the rule above gives under those weights. The guide's count of passing ranges is the count of those within the limit.
+- Each range has a margin, and it's the one that the rule above gives under those weights. It's never narrower than if p came from the count of owners alone. The guide's count of passing ranges is the count of those within the limit.
 - The basket has each job that enough owners advertised in both years, once, and no other. Each job's two ranges, one for each year, are worked out as above from just that job's advertisements.
 - A group's comparison covers just the basket's jobs that are in it, and each of its three pays is their average to the nearest dollar, with each job counted once for each owner that advertised it in the mix's year. It has a margin, and that's the one that the rule above gives for those jobs.
 - Rounding never makes a change look clear. If pay is said to have risen or fallen, the unrounded change at the base year's mix goes that way, and is larger than the comparison's unrounded margin.

@@ -18,7 +18,7 @@ test "every range has a margin, in the figures and in the basket" {
     expect ann.get(edition).json_at("method") == `{"min_employers":5,"max_share_percent":20}`
     expect middle_and_margin(figure(ann, edition, "perth")) == (90_500, 2_500)
     expect middle_and_margin(figure(ann, edition, "outback")) == (100_000, 25_000)
-    expect middle_and_margin(figure(ann, edition, "wa")) == (91_000, 3_000)
+    expect middle_and_margin(figure(ann, edition, "wa")) == (91_000, 3_250)
 
     // The outback comes before Perth.
     basket = ann.get("{edition}/basket")
@@ -33,7 +33,7 @@ test "a margin is found under its range's own weights" {
     advertise(ann, "perth", 2015, List.filled_by(16, at => 80_000 + 1_000 * (at + 1)))
     advertise_many(ann, "perth", 2015, 17, List.filled(39, 150_000) + [97_000])
     found = figure(ann, path_of(send_draft(ann, 2015)), "perth")
-    expect found.int_at("range.cap") == 4 and middle_and_margin(found) == (90_000, 5_000)
+    expect found.int_at("range.cap") == 4 and middle_and_margin(found) == (90_000, 5_500)
   })
 }
 

@@ -221,8 +221,10 @@ pub fn range_of(offers: [Offer], method: Method) -> Range? {
   middle = percentile(employers, cap, 50, lower, highest)
   upper = percentile(employers, cap, 75, middle, highest)
 
+  weight = total_weight(employers, cap)
+  spread = spread_for(weight, total_squares(employers, cap))
+
   // Even the lowest salary has at least 0% of the weight at or below it.
-  spread = spread_for(employers.size)
   low = if spread == 50 { lowest } else { percentile(employers, cap, 50 - spread, lowest, middle) }
   high = percentile(employers, cap, 50 + spread, middle, highest)
 
@@ -242,20 +244,23 @@ pub fn range_of(offers: [Offer], method: Method) -> Range? {
     employers: employers.size,
     advertisements: offers.size,
     cap,
-    weight: total_weight(employers, cap),
+    weight,
     margin: (high - low).ceil_div(2),
   }
 }
 
 type Spread = Int where 1 <= it <= 50
 
-// How many percent of the weight a margin takes in, on each side of the middle. It's 100 over the
-// square root of the count, rounded up. Comparing squares keeps that exact.
-fn spread_for(employers: Size) -> Spread {
-  claim is_even_spread(result, employers)
+// How many percent of the weight a margin takes in, on each side of the middle. `squares` is the
+// total of the squares of the employers' weights, so it's larger when a few have most of the
+// weight. Comparing squares keeps this exact.
+fn spread_for(weight: Int, squares: i128) -> Spread {
+  require squares >= 1
+  claim is_spread(result, weight, squares)
 
   for spread in 1..50 {
-    if spread * spread * employers >= 100 * 100 { return spread }
+    taken = i128(spread) * weight
+    if taken * taken >= 100 * 100 * squares { return spread }
   }
 
   50
@@ -275,6 +280,15 @@ fn total_weight(employers: [List<Offer>], cap: Int) -> Int {
   claim result == exact_weight(employers, cap)
 
   employers.sum(offers => min(offers.size, cap))
+}
+
+fn total_squares(employers: [List<Offer>], cap: Int) -> i128 {
+  claim result == exact_squares(employers, cap)
+
+  employers.sum(offers => {
+    weight = i128(min(offers.size, cap))
+    weight * weight
+  })
 }
 
 // Capping one employer shrinks the total, and so raises the others' shares. So this searches for

@@ -80,8 +80,16 @@ test "the smallest and largest salaries" {
 
 test "a margin takes in less of the weight as there are more employers" {
   counts = [2, 4, 5, 17, 24, 25, 99, 100, 2_499, 2_500, 9_999, 10_000, 1_000_000]
-  expect counts.map(count => Int(spread_for(Size(count))))
+  expect counts.map(count => Int(spread_for(count, i128(count))))
     == [50, 50, 45, 25, 21, 20, 11, 10, 3, 2, 2, 1, 1]
+}
+
+test "a margin takes in more of the weight as that's less even" {
+  expect spread_for(30, 60) == 26 and spread_for(5_120, 5_000_120) == 44
+
+  // 25 equal weights, whose squares are too large for an Int, and then the least unevenness.
+  (weight, squares) = (25 << 40, i128(25) << 80)
+  expect spread_for(weight, squares) == 20 and spread_for(weight, squares + 2) == 21
 }
 
 type Small = Int where 1 <= it <= 12
