@@ -57,3 +57,11 @@ test "a new draft from the same advertisements has the new mix and margins" {
     expect boss.get("{edition}/figures/carer/perth").int_at("range.margin") == 7_500
   })
 }
+
+test "the public's list has an older build's release, below a later one of an older draft" {
+  with_stored(data_files, boss => {
+    (released, draft) = (edition_at(boss, 0), edition_at(boss, 1))
+    expect boss.post("{draft}/release", "").status() == 200
+    expect (edition_at(anonymous(), 0), edition_at(anonymous(), 1)) == (draft, released)
+  })
+}

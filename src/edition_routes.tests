@@ -160,3 +160,35 @@ test "a title can't have a control character" {
     expect refused.status() == 400 and refused.text_at("field") == "title"
   })
 }
+
+// Follows `next` to the end of the list, and returns the editions' paths.
+fn listed(client: TestClient, limit: Int) -> List<Text> {
+  var paths = List<Text>(), from = ""
+  loop {
+    page = client.get("/editions?limit={limit}&from={from}")
+    for at in 0..page.int_at("items.size") {
+      paths.push("/editions/{page.text_at("items.{at}.id")}")
+    }
+
+    if page.json_at("next") == "null" { return paths }
+    from = page.text_at("next")
+  }
+}
+
+test "the public's list starts with the latest release, and the staff's with the newest draft" {
+  with_board(ann => {
+    advertise(ann, "nurse", "perth", 2026, five_salaries)
+    (a, b, c, d) = (drafted(ann), drafted(ann), drafted(ann), drafted(ann))
+    eve = hire("eve", "editor")
+    for edition in [b, c, a] {
+      wait(1s)
+      expect eve.post("{edition}/release", "").status() == 200
+    }
+
+    if each(false, true) { start([]) }
+    for limit in [1, 100] {
+      expect listed(anonymous(), limit) == [a, c, b]
+      expect listed(ann, limit) == [d, c, b, a]
+    }
+  })
+}
