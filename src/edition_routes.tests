@@ -1,5 +1,6 @@
+import random
 import tasks
-import server/scenarios { TestClient, anonymous, power_loss, start, wait }
+import server/scenarios { TestClient, anonymous, move_clock, power_loss, start, wait }
 import ./scenes { advertise, define, drafted, five_salaries, hire, new_edition, with_board }
 
 with scenarios
@@ -190,5 +191,43 @@ test "the public's list starts with the latest release, and the staff's with the
       expect listed(anonymous(), limit) == [a, c, b]
       expect listed(ann, limit) == [d, c, b, a]
     }
+  })
+}
+
+test "editions that are released at the same time are listed newest draft first" {
+  with_board(ann => {
+    advertise(ann, "nurse", "perth", 2026, five_salaries)
+    (eve, a, b, c) = (hire("eve", "editor"), drafted(ann), drafted(ann), drafted(ann))
+
+    // The store's time stands still through a short step back.
+    move_clock(-30s)
+    times = [b, c, a].map(edition => eve.post("{edition}/release", "").text_at("released_at"))
+    expect Set.of(times).size == 1
+    expect listed(anonymous(), each(1, 2, 100)) == [c, b, a]
+  })
+}
+
+test "whatever is drafted, released or discarded, the public's pages go by release" (seed: u64) {
+  var rng = random.new(seed)
+  with_board(ann => {
+    advertise(ann, "nurse", "perth", 2026, five_salaries)
+    eve = hire("eve", "editor")
+    editions = List.filled_by(8, _ => drafted(ann))
+    var order = copy editions, released_at = Map<Text, Text>()
+    rng.shuffle(edit order)
+    for edition in order {
+      // The clock goes on, stands still or goes back.
+      move_clock([1s, 1h, -10s, -1h][rng.below(4)])
+      match rng.below(6) {
+        0 => expect ann.delete(edition).status() == 204
+        1 => {}
+        else => released_at[edition] = eve.post("{edition}/release", "").text_at("released_at")
+      }
+    }
+
+    // The sort is stable, so a tie stays in the order of drafting.
+    released = editions.filter(edition => released_at.has(edition))
+    expected = released.sorted_by(edition => released_at[edition][..]).reversed()
+    expect listed(anonymous(), 1 + rng.below(8)) == expected
   })
 }
