@@ -38,6 +38,7 @@ Rule 14 isn't about the basket, which shows each job's ranges however wide their
 - The fixed mix has the jobs with enough employers of their own in both years, in the base year's proportions. Thin jobs are left out, because a pooled figure moves when the mix inside its pool does.
 - One job is enough for a comparison, and its caption still names the whole group. It says how many advertisements it covers.
 - A released edition can't be withdrawn. A correction is another edition for the same year.
+- `released_at` is by the server's clock. So if that's set back between two releases, the public's list can have the later one second.
 - An older draft may be released, with the figures that it was drafted with, even if the calculation has been corrected since.
 - Every draft's captions give counts, even if it was drafted before they did, and it keeps them when it's released.
 - An older name with a control character has to be corrected before its node can be sent again, whether to move it or as part of a list that's sent back.

@@ -99,7 +99,7 @@ Staff send `Authorization: Bearer TOKEN`. An editor may do all that an analyst m
 | `POST /editions` | Analyst | `{title, year, base_year?, method?: {min_employers, max_share_percent, max_margin_percent?, max_change_margin_percent?}}`. The defaults are the year before, 5, 20 and no limits. A draft is never recalculated, so make another to take in new data |
 | `DELETE /editions/:id` | Analyst | Discards a draft |
 | `POST /editions/:id/release` | Editor | Makes a draft public, for good |
-| `GET /editions`, `GET /editions/:id` | Anyone | Newest draft first. Here and below, only staff see unreleased editions |
+| `GET /editions`, `GET /editions/:id` | Anyone | Staff get the newest draft first. The public get the latest `released_at` first, and the newest draft on a tie, so the first that's listed for a year is the one that stands. Here and below, only staff see unreleased editions |
 | `GET /editions/:id/figures` | Anyone | Every group. Narrow it with `?occupation=` or `?region=` |
 | `GET /editions/:id/figures/:occupation/:region` | Anyone | One group's figure |
 | `GET /editions/:id/comparisons/:occupation/:region` | Anyone | Its change since the base year |
@@ -173,7 +173,7 @@ The limits on pay, methods, names and titles apply only to what's sent. Older da
 - The number of each period in a year.
 - That an edition's own reply shows its limits and its count of passing ranges, and that a draft gets `too_uncertain` when none passes.
 - That a new release is stored as having counts in its captions, and that one from before captions gave counts is read as having none.
-- Paging, including that no item is left out and that cursors don't give a draft away.
+- The order of the list of editions, and paging, including that no item is left out and that cursors don't give a draft away.
 - Just where the limits on pay and on characters fall, since the routes and the store's rules share those two tests. Also that input outside the limits gets 400 with its `field`, and that input inside them is accepted.
 - That a released edition's replies stay the same as time passes and after a restart, that data from before the limits still works, and that editions which earlier builds released reply with the same bytes. So does a draft from before margins, apart from the counts in its captions.
 - Roles, who may remove an admin, the refusal of cycles, and surviving crashes and races.

@@ -39,7 +39,7 @@ pub type Admin = http.Staff<Text>
 // A member of the public, or one of the staff.
 pub type Reader = http.IfSignedIn<Text>
 
-fn sees_drafts(reader: Reader) -> Bool {
+pub fn sees_drafts(reader: Reader) -> Bool {
   reader.caller is some(caller) and caller.role >= analyst_rank
 }
 

@@ -110,10 +110,16 @@ fn page_of_editions(state: State, reader: Reader, wanted: Wanted) -> Page<Editio
       and (edition.released_at is not none or reader.caller is not none)
   }
 
-  newest_first = state.editions.all().reversed()
-  page = newest_first.page<(Text, Edition)>(wanted.from, wanted.limit, (id, edition) => {
-    if access.may_see(reader, edition) { (id, edition) } else { none }
-  })
+  // Ids are in the order of drafting, and the index goes by id on a tie.
+  page = if access.sees_drafts(reader) {
+    newest_first = state.editions.all().reversed()
+    newest_first.page(wanted.from, wanted.limit, (id, edition) => (id, edition))
+  } else {
+    latest_first = state.editions.all_by(it => it.released_at).reversed()
+    latest_first.page<(Text, Edition)>(wanted.from, wanted.limit, (id, edition) => {
+      if access.may_see(reader, edition) { (id, edition) } else { none }
+    })
+  }
 
   items = page.items.map(((id, edition)) => view(id, edition, state.guide_of(id)))
   Page { items, next: page.next }

@@ -63,6 +63,14 @@ pub fn Edition.is_released(self) -> Bool { @released_at is not none }
 // Captions are written as they're read, so a released edition has to get the kind that it had then.
 pub fn Edition.captions_give_counts(self) -> Bool { not @is_released() or @released_with_counts }
 
+pub data EditionIndexes { released_at: store.Index<Moment> }
+
+pub EditionIndexes is store.Indexes<Text, Edition> {
+  fn add_keys(edit self, _id: Text, edition: Edition) {
+    if edition.released_at is some(moment) { @released_at.add(moment) }
+  }
+}
+
 pub type State {
   pub nodes: store.Table<NodeKey, Node, store.InMemory, NodeIndexes> = store.Table(),
 
@@ -71,7 +79,7 @@ pub type State {
     store.Table(),
 
   // An edition and its guide have the same id. The guide is large, so it has a row of its own.
-  pub editions: store.Table<Text, Edition> = store.Table(),
+  pub editions: store.Table<Text, Edition, store.InMemory, EditionIndexes> = store.Table(),
   pub guides: store.Table<Text, Frozen<Guide>> = store.Table(),
 }
 
