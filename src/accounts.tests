@@ -1,4 +1,4 @@
-import server/scenarios { anonymous, start }
+import server/scenarios { anonymous, checkpoint, start }
 import ./scenes { advertise, define, drafted, five_salaries, hire, with_board, with_server }
 
 with scenarios
@@ -73,4 +73,22 @@ test "whoever runs the server can replace any admin, and can't be thrown out by 
       })
     }
   }
+}
+
+// Restarts the server with this `ADMIN_NAME`, and returns whether it warned about the name.
+fn warns_of(name: Str) -> Bool {
+  since = checkpoint()
+  start(["ADMIN_NAME={name}", "ADMIN_PASSWORD=another password"])
+  since.was_logged("WARNING: no working admin has the admin's name")
+}
+
+test "a restart warns of an editor's name, and not of the admin's own" {
+  with_server(() => {
+    _ = hire("edna", "editor")
+    expect not warns_of("boss")
+    expect scenes.log_in("boss").get("/staff").status() == 200
+
+    expect warns_of("edna")
+    expect scenes.log_in("boss").get("/staff").text_at("items.1.role") == "editor"
+  })
 }
