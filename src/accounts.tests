@@ -92,3 +92,33 @@ test "a restart warns of an editor's name, and not of the admin's own" {
     expect scenes.log_in("boss").get("/staff").text_at("items.1.role") == "editor"
   })
 }
+
+test "a restart warns exactly when a used name isn't a working admin's, and changes nobody" {
+  with_server(() => {
+    for name in ["gone", "rehired", "bea@example.com", "Émile", "last"] {
+      since = checkpoint()
+      start(["ADMIN_NAME={name}", "ADMIN_PASSWORD={name} password"])
+      expect not since.was_logged("no working admin")
+    }
+
+    last = scenes.log_in("last")
+    for _ in ["gone", "rehired"] {
+      expect last.delete("/staff/{last.get("/staff").text_at("items.1.id")}").status() == 204
+    }
+
+    for (name, role) in [("ann", "analyst"), ("edna", "editor"), ("rehired", "editor")] {
+      _ = hire(name, role)
+    }
+
+    staff = last.get("/staff").body
+    for name in ["boss", "BOSS", " boss ", "bea@example.com", "émile", "last"] {
+      expect not warns_of(name)
+    }
+
+    for name in ["ann", "edna", "EDNA", "gone", "rehired"] { expect warns_of(name) }
+
+    // Nobody's role or password has changed.
+    expect last.get("/staff").body == staff
+    for name in ["boss", "last", "ann", "edna", "rehired"] { _ = scenes.log_in(name) }
+  })
+}
