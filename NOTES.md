@@ -1,7 +1,7 @@
 # Notes
 
 ## Open questions about the spec
-- Should editions that are already released gain the counts in their captions? The ticket that added the counts makes no exception for them, but rule 5 forbids it, so they keep their one sentence. To publish the counts for such a year, release another edition.
+- Should a removed analyst's or editor's name be refused as an `ADMIN_NAME`? The ticket says to keep the warning for "a removed member's" name, but only a removed admin's has ever had it. Any other is free again, and adds a new admin with `ADMIN_PASSWORD`, so a warning would be false. That stays, since it's how someone is made an admin under their own name. Refusing it would mean storing the names of removed staff.
 
 ## Rules that must always hold
 1. Every published range rests on at least the edition's minimum count of independent employers.
@@ -54,3 +54,4 @@ Rule 14 isn't about the basket, which shows each job's ranges however wide their
 - An editor may release a draft of their own, or one that's older than the latest advertisements.
 - To change someone's role, an admin removes them and adds them again. Their drafts stay.
 - An admin is added only by starting the server with an `ADMIN_NAME` that hasn't been used before. They can remove the admins who were added before them, but not themselves or a later one.
+- Starting the server logs a warning, and adds nobody, if `ADMIN_NAME` is an analyst's, an editor's or a removed admin's. A working admin's gets none.

@@ -1,6 +1,7 @@
 // Staff accounts. Nobody signs up: admins come from the server's settings, and add the others.
 import error
 import json { Json }
+import settings
 import server/account
 import server/http { Anyone, Created, NoLimit, Reply, Request, Response, SignedIn }
 import server/members
@@ -24,8 +25,17 @@ pub fn add_routes(edit router: http.Router<Text>) {
 
 // Adds the admin whom the settings name, unless that name has been used before.
 pub fn add_admin() {
-  ranks = database.members().list().items.map(member => member.role)
-  role = access.new_admin_rank(ranks)
+  staff = database.members()
+
+  // The library warns if the name's holder ranks below `role`, so an admin has to get their own.
+  role = if settings.text("ADMIN_NAME") is some(name)
+      and staff.by_name(name) is some(holder)
+      and access.role_at(holder.role) is :admin {
+    holder.role
+  } else {
+    access.new_admin_rank(staff.list().items.map(member => member.role))
+  }
+
   members.add_admin_from_env("ADMIN_NAME", "ADMIN_PASSWORD", database, role)
 }
 

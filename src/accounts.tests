@@ -122,3 +122,13 @@ test "a restart warns exactly when a used name isn't a working admin's, and chan
     for name in ["boss", "last", "ann", "edna", "rehired"] { _ = scenes.log_in(name) }
   })
 }
+
+// See the open question in NOTES.md.
+test "a removed editor's name is free, so it adds an admin without a warning" {
+  with_server(() => {
+    (boss, _) = (scenes.log_in("boss"), hire("edna", "editor"))
+    expect boss.delete("/staff/{boss.get("/staff").text_at("items.1.id")}").status() == 204
+    expect not warns_of("edna")
+    expect boss.get("/staff").text_at("items.1.role") == "admin"
+  })
+}
