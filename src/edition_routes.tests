@@ -1,6 +1,7 @@
 import random
 import tasks
 import server/scenarios { TestClient, anonymous, move_clock, power_loss, start, wait }
+import ./nurses { send_draft }
 import ./scenes { advertise, define, drafted, five_salaries, hire, new_edition, with_board }
 
 with scenarios
@@ -151,6 +152,21 @@ test "a draft can't switch off the limit on an employer's weight" {
 
     expect statuses == [201, 201, 400, 400, 400, 400, 400]
     expect ann.get("/editions").int_at("items.size") == 2
+  })
+}
+
+test "a method that's far out of range is told the real limits" {
+  with_board(ann => {
+    for (name, value, limits) in [
+      ("min_employers", 1, "must be 3 to 10000"),
+      ("min_employers", 10_001, "must be 3 to 10000"),
+      ("max_share_percent", 0, "must be 1 to 50"),
+      ("max_share_percent", 101, "must be 1 to 50"),
+    ] {
+      reply = send_draft(ann, 2026, json.object().put(name, value).finish())
+      expect reply.status() == 400 and reply.text_at("field") == "method.{name}"
+      expect reply.text_at("message").ends_with(limits)
+    }
   })
 }
 
