@@ -42,6 +42,7 @@ Rule 14 isn't about the basket, which shows each job's ranges however wide their
 - An older draft may be released, with the figures that it was drafted with, even if the calculation has been corrected since.
 - Every draft's captions give counts, even if it was drafted before they did, and it keeps them when it's released.
 - An older name with a control character has to be corrected before its node can be sent again, whether to move it or as part of a list that's sent back.
+- A refusal names the limits on what may be sent, and never the wider ones that older rows have. A band whose `to` is below its `from` may be told just that, even if an end is also out of range.
 - Names may repeat, so two groups can have the same caption. Only codes are distinct.
 - A draft reads both of its years with the hierarchies and ownership of the moment that it's drafted.
 - Half a dollar is rounded up, in a salary and in an average. A percentage that's halfway between two hundredths goes to the even one.

@@ -174,8 +174,8 @@ The limits on pay, methods, names and titles apply only to what's sent. Older da
 - That an edition's own reply shows its limits and its count of passing ranges, and that a draft gets `too_uncertain` when none passes.
 - That a new release is stored as having counts in its captions, and that one from before captions gave counts is read as having none.
 - The order of the list of editions, and paging, including that no item is left out and that cursors don't give a draft away.
-- Just where the limits on pay and on characters fall, since the routes and the store's rules share those two tests. Also that input outside the limits gets 400 with its `field`, and that input inside them is accepted.
+- Just where the limits on pay and on characters fall, since the routes and the store's rules share those two tests. Also that input outside the limits gets 400 with its `field`, that its message names the real limits, and that input inside them is accepted.
 - That a released edition's replies stay the same as time passes and after a restart, that data from before the limits still works, and that editions which earlier builds released reply with the same bytes. So does a draft from before margins, apart from the counts in its captions.
-- Roles, who may remove an admin, the refusal of cycles, and surviving crashes and races.
+- Roles, who may remove an admin, when a start warns about `ADMIN_NAME`, the refusal of cycles, and surviving crashes and races.
 
 Ranges, margins, pooling, whole drafts and batches of nodes are also compared with plain models, and test/run.stet runs the built server on half a million advertisements.

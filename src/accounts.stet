@@ -1,5 +1,4 @@
 // Staff accounts. Nobody signs up: admins come from the server's settings, and add the others.
-import error
 import json { Json }
 import settings
 import server/account
@@ -62,20 +61,22 @@ fn change_password(caller: SignedIn<Text>, request: Request, form: NewPassword) 
   )
 }
 
-data NewPerson is Json { name: Text, password: Text, role: Role }
+// Admins come only from the settings, where each gets a rank of their own.
+table GivenRole | granted: Role {
+  analyst       | :analyst
+  editor        | :editor
+}
+
+data NewPerson is Json { name: Text, password: Text, role: GivenRole }
 data Person is Json { id: Text, name: Text, role: Role }
 
 fn add(admin: Admin, request: Request, new: NewPerson) -> Response {
-  // Admins come only from the settings, where each gets a rank of their own.
-  if new.role is :admin {
-    fail error.with_field(error.bad_request("must be analyst or editor"), "role")
-  }
-
+  role = new.role.granted
   password = members.hash_password(new.password, database)
   database.write(request, admin, (_, tx) => {
     member = members.add_account(edit tx, new.name, password, database)
-    members.set_role(edit tx, member.id, new.role.rank, members.as_staff(admin), database)
-    Created(Person { id: member.id, name: member.name, role: new.role }).respond()
+    members.set_role(edit tx, member.id, role.rank, members.as_staff(admin), database)
+    Created(Person { id: member.id, name: member.name, role }).respond()
   })
 }
 

@@ -41,13 +41,19 @@ type Entries = List<Entry> where it.size <= 2_000, "can have at most 2,000 items
 data Batch is Json { advertisements: Entries }
 data Loaded is Json { added: Int, replaced: Int }
 
-fn save_batch(analyst: Analyst, request: Request, batch: Batch) -> Response {
+const implausible = "must come to between $10,000 and $2,000,000 a year"
+
+fn save_batch(analyst: Analyst, request: Request, sent: http.Later<Batch>) -> Response {
+  batch = sent.read() catch refusal {
+    // A batch's only numbers are pay, and one that's too large to read never reaches its `where`.
+    if refusal.reason != "is out of range" { fail refusal }
+    fail error.with_field(error.bad_request(implausible), error.field_of(refusal))
+  }
+
   database.write(request, analyst.caller, (state, _) => {
     http.json_of(200, save_entries(edit state, batch.advertisements))
   })
 }
-
-const implausible = "must come to between $10,000 and $2,000,000 a year"
 
 // An id that's loaded again replaces its row, so overlapping exports count nothing twice. A failure
 // makes the store discard the edits.

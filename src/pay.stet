@@ -12,7 +12,10 @@ pub table Period | in_year: Int {
 }
 
 pub type Dollars = Decimal(2)
-pub type Amount = Dollars where 1 <= it <= 10_000_000
+
+// It has room for older advertisements. The message is for whoever sends a new one.
+pub type Amount = Dollars
+  where 1 <= it <= 10_000_000, "must come to between $10,000 and $2,000,000 a year"
 
 // One amount, or a band from `from` to `to`.
 pub data Pay is Json { from: Amount, to: Amount? = none, per: Period }

@@ -6,7 +6,11 @@ import ./counting { distinct, distinct_ignores_order, has_each_once }
 import ./fractions { Fraction, in_parts, parts }
 import ./pay { Salary }
 
-pub type EmployerCount = Int where 2 <= it <= 10_000
+// These two have room for an older guide's method. Their messages are for whoever sends a new one,
+// so they give the limits of `limits_weight`.
+pub type EmployerCount = Int where 2 <= it <= 10_000, "must be 3 to 10000"
+pub type Share = Int where 1 <= it <= 100, "must be 1 to 50"
+
 pub type Percent = Int where 1 <= it <= 100
 
 // How far an amount may be off by chance, in whole dollars.
@@ -15,7 +19,7 @@ pub type Margin = Int where it >= 0
 // Without the `where`, a group could have enough employers and yet no way to share out its weight.
 pub data Method is Json {
   min_employers: EmployerCount = 5,
-  max_share_percent: Percent = 20,
+  max_share_percent: Share = 20,
   max_margin_percent: Percent? = none,
   max_change_margin_percent: Percent? = none,
 }
@@ -293,7 +297,7 @@ fn total_squares(employers: [List<Offer>], cap: Int) -> i128 {
 
 // Capping one employer shrinks the total, and so raises the others' shares. So this searches for
 // the cap, starting from 1, at which all of the employers weigh the same.
-fn largest_cap(employers: [List<Offer>], share: Percent) -> Int {
+fn largest_cap(employers: [List<Offer>], share: Share) -> Int {
   proved require employers.size * share >= 100
   proved require every offers in employers { offers.size >= 1 }
   claim result >= 1 and result * 100 <= share * exact_weight(employers, result)
