@@ -185,12 +185,25 @@ proof fn margin_ignores_order(a: [Offer], b: [Offer], cap: Int, margin: Int) {
   prove every spread: Int, low: Int, high: Int {
     are_margin_ends(a, cap, spread, low, high) == are_margin_ends(b, cap, spread, low, high)
   } by {
-    same_employers(a, b)
+    squares_ignore_order(a, b, cap)
     same_totals(a, b, cap, low)
     same_totals(a, b, cap, low - 1)
     same_totals(a, b, cap, high)
     same_totals(a, b, cap, high - 1)
   }
+}
+
+proof fn squares_ignore_order(a: [Offer], b: [Offer], cap: Int) {
+  require is_permutation(a, b)
+  claim squares_of(a, cap) == squares_of(b, cap)
+
+  same_employers(a, b)
+  prove every employer in employers_in(a) { count_from(a, employer) == count_from(b, employer) }
+  permutation_sum(
+    employers_in(a),
+    employers_in(b),
+    employer => square(min(count_from(b, employer), cap)),
+  )
 }
 
 pub proof fn same_employers(a: [Offer], b: [Offer]) {
@@ -203,7 +216,7 @@ pub proof fn same_employers(a: [Offer], b: [Offer]) {
 
 proof fn same_totals(a: [Offer], b: [Offer], cap: Int, salary: Int) {
   require is_permutation(a, b)
-  claim weight_of(a, cap) == weight_of(b, cap) and squares_of(a, cap) == squares_of(b, cap)
+  claim weight_of(a, cap) == weight_of(b, cap)
   claim parts_paying(a, cap, salary) == parts_paying(b, cap, salary)
 
   same_employers(a, b)
@@ -213,11 +226,6 @@ proof fn same_totals(a: [Offer], b: [Offer], cap: Int, salary: Int) {
   }
 
   permutation_sum(employers_in(a), employers_in(b), employer => min(count_from(b, employer), cap))
-  permutation_sum(
-    employers_in(a),
-    employers_in(b),
-    employer => square(min(count_from(b, employer), cap)),
-  )
   permutation_sum(
     employers_in(a),
     employers_in(b),
