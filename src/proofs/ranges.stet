@@ -280,11 +280,7 @@ proof fn spreads_are_in_order(even: Int, spread: Int, count: Int, weight: Int, s
   require count >= 0, square(weight) <= count * squares, is_even_spread(even, count)
   claim if is_spread(spread, weight, squares) { even <= spread }
 
-  if is_spread(spread, weight, squares) and spread < even {
-    prove squares >= 1
-    prove spread * spread * count < 10_000
-    prove square(spread * weight) <= spread * spread * count * squares
-  }
+  if is_spread(spread, weight, squares) and spread < even { prove spread * spread * count < 10_000 }
 }
 
 proof fn higher_has_more(offers: [Offer], cap: Int, low: Int, high: Int) {
