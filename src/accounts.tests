@@ -123,7 +123,7 @@ test "a restart warns exactly when a used name isn't a working admin's, and chan
   })
 }
 
-// See the open question in NOTES.md.
+// This is how someone is made an admin under their own name.
 test "a removed editor's name is free, so it adds an admin without a warning" {
   with_server(() => {
     (boss, _) = (scenes.log_in("boss"), hire("edna", "editor"))
