@@ -132,3 +132,23 @@ test "a removed editor's name is free, so it adds an admin without a warning" {
     expect boss.get("/staff").text_at("items.1.role") == "admin"
   })
 }
+
+test "logging out ends just that session" {
+  with_server(() => {
+    (first, second) = (hire("ann", "analyst"), scenes.log_in("ann"))
+    expect first.post("/logout", "").status() == 204
+    expect first.get("/hierarchies/regions").status() == 401
+    expect second.get("/hierarchies/regions").status() == 200
+  })
+}
+
+test "a removed analyst's draft is hidden from them, and can still be released" {
+  with_board(ann => {
+    advertise(ann, "nurse", "perth", 2026, List.filled(5, 90_000))
+    (edition, boss) = (drafted(ann), scenes.log_in("boss"))
+    expect boss.delete("/staff/{boss.get("/staff").text_at("items.1.id")}").status() == 204
+    expect ann.get(edition).status() == 404
+    expect boss.post("{edition}/release", "").status() == 200
+    expect anonymous().get("{edition}/figures/nurse/perth").int_at("range.middle") == 90_000
+  })
+}

@@ -127,3 +127,40 @@ test "pay that's far out of range is told the real limits" {
     }
   })
 }
+
+test "a band can't end below its start" {
+  with_board(ann => {
+    batch = batch_of([Ad { id: "1", salary: 90_000 }]).replace(`"year"`, `"year","to":45`)
+    refused = ann.post("/advertisements", batch)
+    expect refused.status() == 400 and refused.text_at("field") == "advertisements[0].pay"
+    expect refused.text_at("message").ends_with("can't have a `to` that's below its `from`")
+  })
+}
+
+test "a batch has at most 2,000 advertisements, and a page 1,000" {
+  with_board(ann => {
+    (ads, list) = (List.filled_by(2_001, at => Ad { id: "{at}" }), "/advertisements?year=2026")
+    refused = load(ann, ads)
+    expect refused.status() == 400 and refused.text_at("field") == "advertisements"
+    expect refused.text_at("message").ends_with("can have at most 2,000 items")
+    expect ann.get(list).int_at("items.size") == 0
+
+    expect load(ann, ads[..2_000]).int_at("added") == 2_000
+    expect ann.get(list).int_at("items.size") == 100
+    expect ann.get("{list}&limit=1000").int_at("items.size") == 1_000
+    for limit in [0, 1_001] {
+      page = ann.get("{list}&limit={limit}")
+      expect page.status() == 400 and page.text_at("field") == "limit"
+    }
+  })
+}
+
+test "a load that's repeated with its key gets the first reply, and doesn't undo a correction" {
+  with_board(ann => {
+    (keyed, first) = (ann.with_header("idempotency-key", "k1"), Ad { id: "z", salary: 90_000 })
+    expect load(keyed, [first]).body == `{"added":1,"replaced":0}`
+    expect load(ann, [Ad { id: "z", salary: 95_000 }]).body == `{"added":0,"replaced":1}`
+    expect load(keyed, [first]).body == `{"added":1,"replaced":0}`
+    expect ann.get("/advertisements/z").int_at("salary") == 95_000
+  })
+}

@@ -148,3 +148,44 @@ test "a job's part in each year's mix is its count of independent employers" {
     expect wa_change(ann) == (100_000, 103_333, 100_000, 3_334, "no_clear_change")
   })
 }
+
+test "a percentage that's halfway between two hundredths goes to the even one" {
+  with_employers(5, ann => {
+    (pay, percent) = each(
+      (100_005, "0.00"),
+      (100_015, "0.02"),
+      (100_025, "0.02"),
+      (99_995, "0.00"),
+      (99_985, "-0.02"),
+    )
+
+    nurses.advertise(ann, "perth", 2025, List.filled(5, 100_000))
+    nurses.advertise(ann, "perth", 2026, List.filled(5, pay))
+    expect comparison(ann, drafted(ann), "perth").json_at("change.from_pay.percent") == percent
+  })
+}
+
+test "advertisements for a region that has others below it are a job of their own" {
+  with_employers(10, ann => {
+    for (year, pay) in [(2025, 80_000), (2026, 84_000)] {
+      nurses.advertise(ann, "wa", year, List.filled(5, pay))
+      for employer in 6..=10 { advertise_many(ann, "perth", year, employer, [100_000]) }
+    }
+
+    edition = drafted(ann)
+    basket = ann.get("{edition}/basket")
+    expect basket.int_at("items.size") == 2
+    expect [0, 1].map(at => basket.text_at("items.{at}.job.region.code")) == ["perth", "wa"]
+
+    for (region, numbers, direction, advertisements) in [
+      ("wa", [2, 90_000, 92_000], "rose", 10),
+      ("perth", [1, 100_000, 100_000], "no_clear_change", 5),
+    ] {
+      found = comparison(ann, edition, region)
+      expect ["jobs", "base_pay", "pay_at_base_mix"].map(name => found.int_at("change.{name}"))
+        == numbers
+      expect found.text_at("change.direction") == direction
+      expect figure(ann, edition, region).int_at("range.advertisements") == advertisements
+    }
+  })
+}

@@ -221,3 +221,32 @@ test "a rename that races with a move never undoes it" {
     expect statuses == [200, 200] and listed_parents(boss, "employers")["e"] == "a"
   })
 }
+
+test "a batch has at most 2,000 nodes" {
+  with_server(() => {
+    (boss, codes) = (log_in("boss"), List.filled_by(2_001, at => "r{at}"))
+    nodes = codes.map(code => code[..])
+    refused = define(boss, "regions", nodes)
+    expect refused.status() == 400 and refused.text_at("field") == "nodes"
+    expect refused.text_at("message").ends_with("can have at most 2,000 items")
+    expect define(boss, "regions", nodes[..2_000]).int_at("added") == 2_000
+  })
+}
+
+fn send_region(client: TestClient, code: Str, name: Str) -> Reply {
+  send(client, "regions", "[{json.object().put("code", code).put("name", name).finish()}]")
+}
+
+test "a code has at most 64 letters, and a name at most 200 bytes that aren't all blank" {
+  with_server(() => {
+    (boss, code, name) = (log_in("boss"), "a".repeat(64), "é".repeat(100))
+    expect send_region(boss, code, name).status() == 200
+    for (refused, field) in [
+      (send_region(boss, code + "a", name), "code"),
+      (send_region(boss, code, name + "a"), "name"),
+      (send_region(boss, code, "  "), "name"),
+    ] {
+      expect refused.status() == 400 and refused.text_at("field") == "nodes[0].{field}"
+    }
+  })
+}
