@@ -6,6 +6,7 @@ import server/http { Request, Response }
 import server/verbs { Verbs }
 import ./access { Analyst }
 import ./hierarchy { Code, Kind }
+import ./limits { Batch, Id, NewPay, implausible, is_plausible }
 import ./paging { Page, Wanted }
 import ./pay { Pay, Salary }
 import ./state { Advertisement, database, State }
@@ -19,39 +20,22 @@ pub fn add_routes(edit router: http.Router<Text>) {
   })
 }
 
-// An id has to be able to stand in a path.
-type Id = Text where is_id(it), "must be 1 to 64 letters, digits, hyphens or underscores"
-
-fn is_id(text: Str) -> Bool {
-  1 <= text.size <= 64
-    and text.bytes.all(byte => byte is 'a'..='z' | 'A'..='Z' | '0'..='9' | '-' | '_')
-}
-
 data Entry is Json {
   id: Id,
   employer: Code,
   occupation: Code,
   region: Code,
   posted_on: time.Date,
-  pay: Pay,
+  pay: NewPay,
 }
 
-// With its index entries, a full batch is 10,000 rows, and other writers wait for them all.
-type Entries = List<Entry> where it.size <= 2_000, "can have at most 2,000 items"
-data Batch is Json { advertisements: Entries }
+data Entries is Json { advertisements: Batch<Entry> }
 data Loaded is Json { added: Int, replaced: Int }
 
-const implausible = "must come to between $10,000 and $2,000,000 a year"
-
-fn save_batch(analyst: Analyst, request: Request, sent: http.Later<Batch>) -> Response {
-  batch = sent.read() catch refusal {
-    // A batch's only numbers are pay, and one that's too large to read never reaches its `where`.
-    if refusal.reason != "is out of range" { fail refusal }
-    fail error.with_field(error.bad_request(implausible), error.field_of(refusal))
-  }
-
+fn save_batch(analyst: Analyst, request: Request, body: http.Later<Entries>) -> Response {
+  sent = body.read() catch refusal { fail limits.with_pay_limits(refusal) }
   database.write(request, analyst.caller, (state, _) => {
-    http.json_of(200, save_entries(edit state, batch.advertisements))
+    http.json_of(200, save_entries(edit state, sent.advertisements))
   })
 }
 
@@ -63,10 +47,10 @@ fn save_entries(edit state: State, entries: [Entry]) -> Loaded {
     Entry { id, employer, occupation, region, posted_on, pay } = entry
     if ids.has(id) { fail bad_entry(at, "id", "is in the batch twice") }
     ids.add(id)
-    if not pay.per.is_plausible(pay.from) { fail bad_entry(at, "pay.from", implausible) }
-    if not pay.per.is_plausible(pay.to else pay.from) { fail bad_entry(at, "pay.to", implausible) }
+    if not is_plausible(pay.from, pay.per) { fail bad_entry(at, "pay.from", implausible) }
+    if not is_plausible(pay.to else pay.from, pay.per) { fail bad_entry(at, "pay.to", implausible) }
 
-    advertisement = Advertisement { employer, occupation, region, posted_on, pay }
+    advertisement = Advertisement { employer, occupation, region, posted_on, pay: pay.stored() }
     for kind in Kind.all {
       if not state.nodes.has((kind.name, advertisement.code_in(kind))) {
         fail bad_entry(at, kind.singular, "isn't defined")

@@ -7,7 +7,7 @@ import server/verbs { Verbs }
 import ./access { Analyst, Editor, Reader }
 import ./drafting
 import ./guide { Guide }
-import ./hierarchy { NewName }
+import ./limits { NewMethod, NewName, Year }
 import ./paging { Page, Wanted }
 import ./ranges { Method }
 import ./state { database, Edition, State }
@@ -53,16 +53,11 @@ fn view(id: Str, edition: Edition, content: Guide) -> EditionView {
   }
 }
 
-type Year = Int where 1 <= it <= 9_999
-
-type NewMethod = Method
-  where it.limits_weight(), "needs min_employers of at least 3, and max_share_percent of at most 50"
-
 data NewEdition is Json {
   title: NewName,
   year: Year,
   base_year: Year? = none,
-  method: NewMethod = Method {},
+  method: NewMethod = NewMethod {},
 }
 
 // The guide is worked out from one moment's data, and outside of the change so that other writers
@@ -74,12 +69,14 @@ fn draft(analyst: Analyst, request: Request, new: NewEdition) -> Response {
   }
 
   content = database.read(request, state => {
-    Frozen.of(drafting.draft(state, base_year, new.year, new.method))
+    Frozen.of(drafting.draft(state, base_year, new.year, new.method.stored()))
   })
 
   database.write(request, analyst.caller, (state, tx) => {
     // The proof of the store's rule can't follow the guide out of `database.read`.
-    if content.method != new.method { panic("a guide has the method that it was drafted with") }
+    if content.method != new.method.stored() {
+      panic("a guide has the method that it was drafted with")
+    }
 
     if content.ranges.is_empty() {
       fail error.conflict("No group has enough employers in that year.", code: "too_few_employers")

@@ -19,13 +19,6 @@ fn is_code(text: Str) -> Bool {
 
 pub type Name = Text where not it.is_blank() and it.size <= 200, "must have 1 to 200 bytes of text"
 
-// What a request may send. An older name may have control characters, so rows and replies use Name.
-pub type NewName = Name where has_no_controls(it), "can't have control characters"
-
-pub fn has_no_controls(text: Str) -> Bool {
-  not text.chars.any(char => char is '\u{0}'..='\u{1f}' | '\u{7f}'..='\u{9f}')
-}
-
 pub data Node { name: Name, parent: Code? = none }
 
 pub const max_levels = 10

@@ -4,7 +4,8 @@ import json { Json }
 import server/http { Request, Response }
 import server/verbs { Verbs }
 import ./access { Analyst }
-import ./hierarchy { Code, Kind, Name, NewName, Node, max_levels }
+import ./hierarchy { Code, Kind, Name, Node, max_levels }
+import ./limits { Batch, NewName }
 import ./paging { Page, Wanted }
 import ./state { database, NodeKey, State }
 
@@ -18,8 +19,7 @@ pub fn add_routes(edit router: http.Router<Text>) {
 
 // `parent` is none if it was left out, and `some(none)` if it was null.
 data Definition is Json { code: Code, name: NewName, parent: Code?? = none }
-type Definitions = List<Definition> where it.size <= 2_000, "can have at most 2,000 items"
-data Batch is Json { nodes: Definitions }
+data Definitions is Json { nodes: Batch<Definition> }
 data Defined is Json { added: Int, replaced: Int }
 
 // A root's parent is written as null, so that sending a list back restores what it showed.
@@ -53,9 +53,9 @@ fn delete(analyst: Analyst, request: Request, kind: Kind, code: Str) -> Response
   })
 }
 
-fn save_batch(analyst: Analyst, request: Request, kind: Kind, batch: Batch) -> Response {
+fn save_batch(analyst: Analyst, request: Request, kind: Kind, sent: Definitions) -> Response {
   database.write(request, analyst.caller, (state, _) => {
-    http.json_of(200, save_nodes(edit state, kind, batch.nodes))
+    http.json_of(200, save_nodes(edit state, kind, sent.nodes))
   })
 }
 

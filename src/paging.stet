@@ -2,8 +2,7 @@
 import error
 import json { Json }
 import server/http
-
-pub type PageSize = Int where 1 <= it <= 1_000
+import ./limits { PageSize }
 
 // `from` is the previous page's `next`.
 pub data Wanted is http.Query { from: Text = "", limit: PageSize = 100 }

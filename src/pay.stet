@@ -13,23 +13,11 @@ pub table Period | in_year: Int {
 
 pub type Dollars = Decimal(2)
 
-// It has room for older advertisements. The message is for whoever sends a new one.
-pub type Amount = Dollars
-  where 1 <= it <= 10_000_000, "must come to between $10,000 and $2,000,000 a year"
+// What a row can hold, which takes in older advertisements. limits.stet says what may be sent.
+pub type Amount = Dollars where 1 <= it <= 10_000_000
 
 // One amount, or a band from `from` to `to`.
-pub data Pay is Json { from: Amount, to: Amount? = none, per: Period }
-  where from <= (to else from), "can't have a `to` that's below its `from`"
-
-// Whether the amount, for a whole year and unrounded, is within the limits on new pay. Older
-// advertisements may be outside them, so they can't be part of Pay's own `where`.
-pub fn Period.is_plausible(self, amount: Amount) -> Bool {
-  10_000 <= amount * @in_year <= 2_000_000
-}
-
-pub fn Pay.is_plausible(self) -> Bool {
-  @per.is_plausible(@from) and @per.is_plausible(@to else @from)
-}
+pub data Pay is Json { from: Amount, to: Amount? = none, per: Period } where from <= (to else from)
 
 // Whole dollars for a full-time year. The limit leaves room for the largest Amount, paid hourly.
 pub type Salary = Int where 1 <= it <= 20_000_000_000
@@ -45,11 +33,6 @@ pub fn Pay.salary(self) -> Salary {
 
   half_cents = (@from.units + (@to else @from).units) * @per.in_year
   (half_cents + 100) / 200
-}
-
-// Pay that may be loaded never counts as an impossible salary.
-claim every pay: Pay {
-  if pay.is_plausible() { 10_000 <= pay.salary() <= 2_000_000 }
 }
 
 expect Pay { from: 90_000, per: :year }.salary() == 90_000

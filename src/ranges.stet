@@ -4,31 +4,25 @@ part proofs/ranges
 import json { Json }
 import ./counting { distinct, distinct_ignores_order, has_each_once }
 import ./fractions { Fraction, in_parts, parts }
+import ./limits
 import ./pay { Salary }
 
-// These two have room for an older guide's method. Their messages are for whoever sends a new one,
-// so they give the limits of `limits_weight`.
-pub type EmployerCount = Int where 2 <= it <= 10_000, "must be 3 to 10000"
-pub type Share = Int where 1 <= it <= 100, "must be 1 to 50"
-
+pub type EmployerCount = Int where 2 <= it <= 10_000
+pub type Share = Int where 1 <= it <= 100
 pub type Percent = Int where 1 <= it <= 100
 
 // How far an amount may be off by chance, in whole dollars.
 pub type Margin = Int where it >= 0
 
+// What a guide can hold, which takes in older ones. limits.stet says what a new draft may ask for.
+//
 // Without the `where`, a group could have enough employers and yet no way to share out its weight.
 pub data Method is Json {
   min_employers: EmployerCount = 5,
   max_share_percent: Share = 20,
   max_margin_percent: Percent? = none,
   max_change_margin_percent: Percent? = none,
-}
-  where min_employers * max_share_percent >= 100,
-    "needs min_employers times max_share_percent to be at least 100"
-
-// Whether a new draft may use it. Older guides may have weaker methods, so this can't be part of
-// Method's own `where`.
-pub fn Method.limits_weight(self) -> Bool { @min_employers >= 3 and @max_share_percent <= 50 }
+} where min_employers * max_share_percent >= 100
 
 // One advertisement. Employers that have an owner in common have the same number.
 pub data Offer { employer: Int, salary: Salary }
@@ -89,7 +83,7 @@ pub spec fn Range.describes(self, offers: [Offer], method: Method) -> Bool {
 
 // In a new draft, no employer outweighs the others together, and there are at least two others.
 pub proof fn nobody_has_a_majority(range: Range, offers: [Offer], method: Method) {
-  require method.limits_weight(), range.describes(offers, method)
+  require limits.limits_weight(method), range.describes(offers, method)
   claim employers_in(offers).size >= 3
   claim every employer in employers_in(offers) {
     2 * min(count_from(offers, employer), range.cap) <= weight_of(offers, range.cap)

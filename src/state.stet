@@ -4,7 +4,8 @@ import server/saved_state { Tx }
 import server/store
 import ./access { Role }
 import ./guide { Guide }
-import ./hierarchy { Code, Kind, Name, Node, has_no_controls }
+import ./hierarchy { Code, Kind, Name, Node }
+import ./limits { has_no_controls, has_plausible_ends, limits_weight }
 import ./pay { Pay }
 
 // The name of the node's Kind, and its code.
@@ -117,13 +118,15 @@ pub State is saved_state.Stored {
     tx.guard_rule("an advertisement's codes are defined", codes_exist and used_nodes_stay)
 
     // Limits are on the values that a change brings in, since older rows may be outside them.
-    plausible =
-      advertisements.all_new_values(before.advertisements, it => it.pay, pay => pay.is_plausible())
+    plausible = advertisements.all_new_values(
+      before.advertisements,
+      it => it.pay,
+      pay => has_plausible_ends(pay),
+    )
     kept_plausible = tx.keeps_rule("new pay is plausible", plausible)
     proved require kept_plausible
 
-    limited =
-      guides.all_new_values(before.guides, it => it.method, method => method.limits_weight())
+    limited = guides.all_new_values(before.guides, it => it.method, method => limits_weight(method))
     kept_limited = tx.keeps_rule("a new guide limits each employer's weight", limited)
     proved require kept_limited
 
