@@ -22,10 +22,10 @@ pub fn add_routes(edit router: http.Router<Text>) {
   router.read("GET /editions/:id/basket", list_basket)
 }
 
-type Percent = Decimal(2)
+type DecimalPercent = Decimal(2)
 
 // `percent` is of the base year's pay.
-data Difference { dollars: Int, percent: Percent }
+data Difference { dollars: Int, percent: DecimalPercent }
 
 // Whether it has these dollars, and their percentage to the nearest hundredth.
 spec fn Difference.states(self, dollars: Int, base_pay: Int) -> Bool {
@@ -37,7 +37,7 @@ fn difference(dollars: Int, base_pay: Salary) -> Difference {
   claim result.states(dollars, base_pay)
 
   hundredths = dollars.mul_div(10_000, base_pay, :half_even) else panic("salaries are small enough")
-  Difference { dollars, percent: Percent.units(hundredths) }
+  Difference { dollars, percent: DecimalPercent.units(hundredths) }
 }
 
 data ChangeView {

@@ -62,8 +62,9 @@ pub spec fn is_change_of(
 ) -> Bool {
   inside = basket.filter(entry => classification.contains(group, entry.job))
   match found {
-    some(change) =>
-      not inside.is_empty() and change.sums_up(inside) and mix.is_margin_of(inside, change.margin)
+    some(change) => not inside.is_empty()
+      and change.sums_up(inside)
+      and mix.is_combined_margin(inside, change.margin)
     none => inside.is_empty()
   }
 }

@@ -54,14 +54,18 @@ pub fn Change.direction(self) -> Direction? {
 pub spec fn Change.sums_up(self, basket: [BasketJob]) -> Bool {
   opaque
 
-  base_count = basket.sum(job => job.base.employers)
+  base_employers = basket.sum(job => job.base.employers)
   @jobs == basket.size
     and @advertisements == basket.sum(job => job.current.advertisements)
-    and is_nearest(@base_pay, basket.sum(job => job.base.employers * job.base.middle), base_count)
+    and is_nearest(
+      @base_pay,
+      basket.sum(job => job.base.employers * job.base.middle),
+      base_employers,
+    )
     and is_nearest(
       @pay_at_base_mix,
       basket.sum(job => job.base.employers * job.current.middle),
-      base_count,
+      base_employers,
     )
     and is_nearest(
       @current_pay,
@@ -71,14 +75,14 @@ pub spec fn Change.sums_up(self, basket: [BasketJob]) -> Bool {
 }
 
 // Whether it's the margin that these jobs' margins come to.
-pub spec fn is_margin_of(basket: [BasketJob], found: Margin?) -> Bool {
+pub spec fn is_combined_margin(basket: [BasketJob], found: Margin?) -> Bool {
   opaque
 
   basket.all(job => has_margins(job))
     and found is some(margin)
     and is_root_over(
       margin,
-      basket.sum(job => squares_of(job)),
+      basket.sum(job => squared_margins(job)),
       basket.sum(job => job.base.employers),
     )
 }
@@ -89,7 +93,7 @@ spec fn has_margins(job: BasketJob) -> Bool {
 
 // The squares of both years' margins, each of which is first multiplied by the base year's count of
 // employers.
-spec fn squares_of(job: BasketJob) -> Int {
+spec fn squared_margins(job: BasketJob) -> Int {
   opaque
 
   claim result >= 0
@@ -100,11 +104,12 @@ spec fn squares_of(job: BasketJob) -> Int {
 
 spec fn square(n: Int) -> Int { n * n }
 
-// Whether it's the square root of `squares`, divided by `weight` and then rounded up.
-spec fn is_root_over(margin: Int, squares: Int, weight: Int) -> Bool {
+// Whether it's the square root of `squares`, divided by `employers` and then rounded up.
+spec fn is_root_over(margin: Int, squares: Int, employers: Int) -> Bool {
   opaque
 
-  square(margin * weight) >= squares and (margin == 0 or square((margin - 1) * weight) < squares)
+  square(margin * employers) >= squares
+    and (margin == 0 or square((margin - 1) * employers) < squares)
 }
 
 // A job's part in a mix is its count of independent employers, so no employer can move the mix by
@@ -112,7 +117,7 @@ spec fn is_root_over(margin: Int, squares: Int, weight: Int) -> Bool {
 pub fn compare(basket: [BasketJob]) -> Change {
   require not basket.is_empty(), basket.all(job => job.has_employers())
   claim result.sums_up(basket)
-  claim is_margin_of(basket, result.margin)
+  claim is_combined_margin(basket, result.margin)
 
   // However the mix has moved, pay changes only if some job's pay does, and in that direction.
   claim if basket.all(job => job.current.middle >= job.base.middle) { result.from_pay() >= 0 }
@@ -121,31 +126,31 @@ pub fn compare(basket: [BasketJob]) -> Change {
   // However pay has moved, none of it is put down to a mix that stayed the same.
   claim if basket.all(job => job.current.employers == job.base.employers) { result.from_mix() == 0 }
 
-  base_count = basket.sum(job => job.base.employers)
-  current_count = basket.sum(job => job.current.employers)
+  base_employers = basket.sum(job => job.base.employers)
+  current_employers = basket.sum(job => job.current.employers)
   Change {
     jobs: basket.size,
     advertisements: basket.sum(job => job.current.advertisements),
-    base_pay: average(basket.sum(job => job.base.employers * job.base.middle), base_count),
+    base_pay: average(basket.sum(job => job.base.employers * job.base.middle), base_employers),
     pay_at_base_mix: average(
       basket.sum(job => job.base.employers * job.current.middle),
-      base_count,
+      base_employers,
     ),
     current_pay: average(
       basket.sum(job => job.current.employers * job.current.middle),
-      current_count,
+      current_employers,
     ),
-    margin: margin_of(basket),
+    margin: combined_margin(basket),
   }
 }
 
 // Both years' margins count in the base year's mix, as their salaries do in `from_pay`.
-fn margin_of(basket: [BasketJob]) -> Margin {
-  claim is_margin_of(basket, result)
+fn combined_margin(basket: [BasketJob]) -> Margin {
+  claim is_combined_margin(basket, result)
 
   var squares: i128 = 0  // These can be too large for an Int.
   for at, job in basket {
-    invariant squares == basket[..at].sum(done => squares_of(done))
+    invariant squares == basket[..at].sum(done => squared_margins(done))
 
     base = i128(job.base.employers) * (job.base.margin else panic("a new range has a margin"))
     current = i128(job.base.employers) * (job.current.margin else panic("a new range has a margin"))
@@ -155,31 +160,31 @@ fn margin_of(basket: [BasketJob]) -> Margin {
   root_over(squares, basket.sum(job => job.base.employers))
 }
 
-// The square root of `squares`, divided by `weight` and rounded up. It searches among whole
+// The square root of `squares`, divided by `employers` and rounded up. It searches among whole
 // numbers, so nothing is rounded along the way.
-fn root_over(squares: i128, weight: Int) -> Margin {
-  claim is_root_over(result, squares, weight)
+fn root_over(squares: i128, employers: Int) -> Margin {
+  claim is_root_over(result, squares, employers)
 
   var low = 0, high = 1
-  while not is_enough(high, squares, weight) { high *= 2 }
+  while not is_enough(high, squares, employers) { high *= 2 }
   while low < high {
-    invariant 0 <= low <= high and square(high * weight) >= squares
-    invariant low == 0 or square((low - 1) * weight) < squares
+    invariant 0 <= low <= high and square(high * employers) >= squares
+    invariant low == 0 or square((low - 1) * employers) < squares
 
     margin = low + (high - low) / 2
-    if is_enough(margin, squares, weight) { high = margin } else { low = margin + 1 }
+    if is_enough(margin, squares, employers) { high = margin } else { low = margin + 1 }
   }
 
   low
 }
 
-fn is_enough(margin: Int, squares: i128, weight: Int) -> Bool {
-  root = i128(margin) * weight
+fn is_enough(margin: Int, squares: i128, employers: Int) -> Bool {
+  root = i128(margin) * employers
   root * root >= squares
 }
 
 // To the nearest dollar.
-fn average(total: Int, weight: Int) -> Salary { (total + weight / 2) / weight }
+fn average(total: Int, employers: Int) -> Salary { (total + employers / 2) / employers }
 
 // Whatever a guide holds that sums up some jobs, it never passes off a change of mix as one of pay,
 // or the other way round.
@@ -206,34 +211,34 @@ pub proof fn pay_and_mix_are_apart(change: Change, basket: [BasketJob]) {
   }
 }
 
-proof fn one_is_nearest(a: Int, b: Int, total: Int, weight: Int) {
-  require is_nearest(a, total, weight), is_nearest(b, total, weight)
+proof fn one_is_nearest(a: Int, b: Int, total: Int, employers: Int) {
+  require is_nearest(a, total, employers), is_nearest(b, total, employers)
   claim a == b
 }
 
 // Rounding never makes a change look clear. If pay is said to have risen or fallen, then the jobs'
 // unrounded change at the base year's mix goes that way, and is larger than the unrounded margin.
 pub proof fn clear_changes_are_real(change: Change, basket: [BasketJob]) {
-  require not basket.is_empty(), change.sums_up(basket), is_margin_of(basket, change.margin)
+  require not basket.is_empty(), change.sums_up(basket), is_combined_margin(basket, change.margin)
 
   spec rise = basket.sum(job => job.base.employers * job.current.middle)
     - basket.sum(job => job.base.employers * job.base.middle)
-  spec squares = basket.sum(job => squares_of(job))
+  spec squares = basket.sum(job => squared_margins(job))
   claim if change.direction() == :rose { rise > 0 and square(rise) > squares }
   claim if change.direction() == :fell { rise < 0 and square(rise) > squares }
 
   margin = change.margin else return
-  weight = basket.sum(job => job.base.employers)
-  prove squares <= square(margin * weight)
-  outweighs(rise, change.from_pay(), margin, weight)
+  employers = basket.sum(job => job.base.employers)
+  prove squares <= square(margin * employers)
+  stays_past_margin(rise, change.from_pay(), margin, employers)
 }
 
-proof fn outweighs(rise: Int, rounded: Int, margin: Int, weight: Int) {
-  require weight >= 1, margin >= 0, -weight < rise - rounded * weight < weight
-  claim if rounded > margin { rise > 0 and square(rise) > square(margin * weight) }
-  claim if rounded < -margin { rise < 0 and square(rise) > square(margin * weight) }
+proof fn stays_past_margin(rise: Int, rounded: Int, margin: Int, employers: Int) {
+  require employers >= 1, margin >= 0, -employers < rise - rounded * employers < employers
+  claim if rounded > margin { rise > 0 and square(rise) > square(margin * employers) }
+  claim if rounded < -margin { rise < 0 and square(rise) > square(margin * employers) }
 
   // Rounding moves a change by under a dollar, and a clear one is a dollar or more past its margin.
-  prove if rounded > margin { rise > margin * weight }
-  prove if rounded < -margin { -rise > margin * weight }
+  prove if rounded > margin { rise > margin * employers }
+  prove if rounded < -margin { -rise > margin * employers }
 }

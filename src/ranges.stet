@@ -130,7 +130,7 @@ spec fn weight_of(offers: [Offer], cap: Int) -> Int {
   employers_in(offers).sum(employer => min(count_from(offers, employer), cap))
 }
 
-spec fn squares_of(offers: [Offer], cap: Int) -> Int {
+spec fn squared_weights(offers: [Offer], cap: Int) -> Int {
   employers_in(offers).sum(employer => square(min(count_from(offers, employer), cap)))
 }
 
@@ -165,7 +165,7 @@ spec fn is_margin_of(offers: [Offer], cap: Int, margin: Int) -> Bool {
 spec fn are_margin_ends(offers: [Offer], cap: Int, spread: Int, low: Int, high: Int) -> Bool {
   opaque
 
-  is_spread(spread, weight_of(offers, cap), squares_of(offers, cap))
+  is_spread(spread, weight_of(offers, cap), squared_weights(offers, cap))
     and are_ends(offers, cap, spread, low, high)
 }
 

@@ -77,7 +77,7 @@ proof fn same_weight(offers: [Offer], employers: [List<Offer>], cap: Int) {
 
 proof fn same_squares(offers: [Offer], employers: [List<Offer>], cap: Int) {
   require is_split(offers, employers)
-  claim exact_squares(employers, cap) == squares_of(offers, cap)
+  claim exact_squares(employers, cap) == squared_weights(offers, cap)
 
   permutation_sum(
     employers.map(own => employer_of(own)),
@@ -195,7 +195,7 @@ proof fn margin_ignores_order(a: [Offer], b: [Offer], cap: Int, margin: Int) {
 
 proof fn squares_ignore_order(a: [Offer], b: [Offer], cap: Int) {
   require is_permutation(a, b)
-  claim squares_of(a, cap) == squares_of(b, cap)
+  claim squared_weights(a, cap) == squared_weights(b, cap)
 
   same_employers(a, b)
   prove every employer in employers_in(a) { count_from(a, employer) == count_from(b, employer) }
@@ -264,7 +264,9 @@ proof fn products_are_under_squares(items: [Int], weight: fn(Int) -> Int, other:
 
 proof fn even_spread_is_least(offers: [Offer], cap: Int, even: Int, spread: Int) {
   require is_even_spread(even, employers_in(offers).size)
-  claim if is_spread(spread, weight_of(offers, cap), squares_of(offers, cap)) { even <= spread }
+  claim if is_spread(spread, weight_of(offers, cap), squared_weights(offers, cap)) {
+    even <= spread
+  }
 
   even_squares_are_least(employers_in(offers), employer => min(count_from(offers, employer), cap))
   spreads_are_in_order(
@@ -272,7 +274,7 @@ proof fn even_spread_is_least(offers: [Offer], cap: Int, even: Int, spread: Int)
     spread,
     employers_in(offers).size,
     weight_of(offers, cap),
-    squares_of(offers, cap),
+    squared_weights(offers, cap),
   )
 }
 
