@@ -5,7 +5,8 @@ import ./counting { capped_size, distinct }
 import ./groups { Classification, Group }
 import ./guide { Guide, Jobs }
 import ./hierarchy { Hierarchy, Kind, max_levels }
-import ./ranges { Method, Offer, Range }
+import ./methods { Method }
+import ./ranges { Offer, Range }
 import ./state { Advertisement, State }
 
 // Both years are read with today's hierarchies and the same method, so neither can pass for a

@@ -8,8 +8,8 @@ import ./access { Analyst, Editor, Reader }
 import ./drafting
 import ./guide { Guide }
 import ./limits { NewMethod, NewName, Year }
+import ./methods { Method }
 import ./paging { Page, Wanted }
-import ./ranges { Method }
 import ./state { database, Edition, State }
 
 pub fn add_routes(edit router: http.Router<Text>) {

@@ -4,8 +4,9 @@ part proofs/guide
 
 import server/store
 import ./groups { Classification, Group }
+import ./methods { Method }
 import ./mix { BasketJob, Change }
-import ./ranges { Method, Offer, Range, employers_in, is_range_of }
+import ./ranges { Offer, Range, employers_in, is_range_of }
 
 // One year's offers, by job.
 pub type Jobs = Map<Group, List<Offer>>

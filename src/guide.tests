@@ -1,6 +1,6 @@
 import random
 import ./hierarchy { Hierarchy, Node }
-import ./ranges { Percent }
+import ./methods { Percent }
 
 fn tree(nodes: [(Str, Str?)]) -> Hierarchy {
   var found = Map<Text, Node>()

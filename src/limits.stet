@@ -3,12 +3,13 @@
 // A stored type, such as Pay or Method, says only what a row can hold. That has to take in older
 // rows, so it may be more than can be sent. A request is read as a `New` type from here, and
 // `State.rules` holds whatever it stores to the same tests. The few limits that bind stored rows
-// too are with their types: Code, Name and `max_levels` in hierarchy.stet, and Percent.
+// too are with their types: Code, Name and `max_levels` in hierarchy.stet, and Percent in
+// methods.stet.
 import error
 import json { Json }
 import ./hierarchy { Name }
+import ./methods { EmployerCount, Method, Percent, Share }
 import ./pay { Amount, Dollars, Pay, Period }
-import ./ranges { EmployerCount, Method, Percent, Share }
 
 // With its index entries, a full batch of advertisements is 10,000 rows, and other writers wait for
 // them all.

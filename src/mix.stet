@@ -2,8 +2,9 @@
 part proofs/mix
 
 import ./groups { Group }
+import ./methods { Method }
 import ./pay { Salary, is_nearest }
-import ./ranges { Margin, Method, Range, is_within_limit }
+import ./ranges { Margin, Range, is_within_limit }
 
 // A job that has enough employers of its own in both years. A pooled range won't do here, because
 // it moves when the mix of jobs inside its pool does.

@@ -5,24 +5,11 @@ import json { Json }
 import ./counting { distinct, distinct_ignores_order, has_each_once }
 import ./fractions { Fraction, in_parts, parts }
 import ./limits
+import ./methods { Method, Percent, Share }
 import ./pay { Salary }
-
-pub type EmployerCount = Int where 2 <= it <= 10_000
-pub type Share = Int where 1 <= it <= 100
-pub type Percent = Int where 1 <= it <= 100
 
 // How far an amount may be off by chance, in whole dollars.
 pub type Margin = Int where it >= 0
-
-// What a guide can hold, which takes in older ones. limits.stet says what a new draft may ask for.
-//
-// Without the `where`, a group could have enough employers and yet no way to share out its weight.
-pub data Method is Json {
-  min_employers: EmployerCount = 5,
-  max_share_percent: Share = 20,
-  max_margin_percent: Percent? = none,
-  max_change_margin_percent: Percent? = none,
-} where min_employers * max_share_percent >= 100
 
 // One advertisement. Employers that have an owner in common have the same number.
 pub data Offer { employer: Int, salary: Salary }

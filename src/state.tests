@@ -2,7 +2,7 @@
 // would notice if a rule were weakened or removed.
 import ./groups { Classification }
 import ./hierarchy { Hierarchy }
-import ./ranges { Method }
+import ./methods { Method }
 
 fn empty_guide(method: Method = Method {}) -> Frozen<Guide> {
   nothing = Hierarchy { nodes: Map() }
