@@ -1,6 +1,39 @@
+// Lemmas about `Range.describes`. The first two say what follows from it.
+part of ranges
+
+// In a new draft, no employer outweighs the others together, and there are at least two others.
+pub proof fn nobody_has_a_majority(range: Range, offers: [Offer], method: Method) {
+  require limits.limits_weight(method), range.describes(offers, method)
+  claim employers_in(offers).size >= 3
+  claim every employer in employers_in(offers) {
+    2 * min(count_from(offers, employer), range.cap) <= weight_of(offers, range.cap)
+  }
+}
+
+// Allowing for uneven weights never narrows a margin. It's at least half the gap between the ends
+// that the count of employers alone would give.
+pub proof fn margin_is_never_narrower(
+  range: Range,
+  offers: [Offer],
+  method: Method,
+  spread: Int,
+  low: Int,
+  high: Int,
+) {
+  require range.describes(offers, method)
+  require is_even_spread(spread, range.employers), are_ends(offers, range.cap, spread, low, high)
+  claim range.margin is some(margin) and 2 * margin >= high - low
+
+  prove every wider: Int, below: Int, above: Int {
+    if are_margin_ends(offers, range.cap, wider, below, above) { below <= low and high <= above }
+  } by {
+    even_spread_is_least(offers, range.cap, spread, wider)
+    ends_move_apart(offers, range.cap, spread, low, high, wider, below, above)
+  }
+}
+
 // The code works on a list of offers for each employer. These are the terms of its claims, and the
 // lemmas that tie them to `Range.describes`.
-part of ranges
 
 spec fn exact_weight(employers: [List<Offer>], cap: Int) -> Int {
   employers.sum(offers => min(offers.size, cap))
