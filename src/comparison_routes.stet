@@ -11,7 +11,7 @@ import ./mix { Change, Direction }
 import ./paging { Page, Wanted }
 import ./pay { Salary }
 import ./ranges { Range }
-import ./scopes { NamedGroup, Scope }
+import ./scopes { Counts, NamedGroup, Scope }
 import ./state { Edition }
 
 pub fn add_routes(edit router: http.Router<Text>) {
@@ -103,8 +103,6 @@ data ComparisonView {
 
 ComparisonView is Json { writes_null = true }
 
-const no_job = "no job with enough employers in both years"
-
 // What follows a caption's first sentence.
 spec fn counts_of(shown: ChangeView, base_year: Int, year: Int) -> [u8] {
   " Compares "
@@ -121,13 +119,6 @@ spec fn counts_of(shown: ChangeView, base_year: Int, year: Int) -> [u8] {
     + " advertisements in "
     + signed_decimal(year)
     + "."
-}
-
-fn evidence(edition: Edition, shown: ChangeView) -> Text {
-  compared = shown.advertisements_compared.with_commas()
-  in_scope = shown.advertisements_in_scope.with_commas()
-  "Compares {shown.jobs.with_noun("job")} between {edition.base_year} and {edition.year}, "
-    + "covering {compared} of the {in_scope} advertisements in {edition.year}."
 }
 
 fn view(edition: Edition, content: Guide, group: Group) -> ComparisonView {
@@ -179,9 +170,10 @@ fn view(edition: Edition, content: Guide, group: Group) -> ComparisonView {
 
   found = content.comparison(group) else return empty
   change = change_view(content, found)
-  lack = if content.changes.has(group) { scopes.wide_margin } else { no_job }
-  scope = scopes.describe(content.classification, group, found.scope, lack)
-  ComparisonView { ..empty, scope: scope.with_evidence(edition, evidence(edition, change)), change }
+  counts =
+    Counts.comparison(change.jobs, change.advertisements_compared, change.advertisements_in_scope)
+  scope = scopes.describe(edition, content, group, found.scope, counts)
+  ComparisonView { ..empty, scope, change }
 }
 
 fn show(reader: Reader, request: Request, id: Str, occupation: Str, region: Str) -> ComparisonView {

@@ -10,7 +10,7 @@ import ./guide { Guide }
 import ./hierarchy { Hierarchy }
 import ./paging { Page, Wanted }
 import ./ranges { Range }
-import ./scopes { NamedGroup, Scope }
+import ./scopes { Counts, NamedGroup, Scope }
 import ./state { Edition }
 
 pub fn add_routes(edit router: http.Router<Text>) {
@@ -35,11 +35,6 @@ spec fn counts_of(range: Range, year: Int) -> [u8] {
     + " employers in "
     + signed_decimal(year)
     + "."
-}
-
-fn evidence(edition: Edition, range: Range) -> Text {
-  (advertisements, employers) = (range.advertisements.with_commas(), range.employers.with_commas())
-  "Based on {advertisements} advertisements from {employers} employers in {edition.year}."
 }
 
 fn view(edition: Edition, content: Guide, group: Group) -> FigureView {
@@ -74,12 +69,11 @@ fn view(edition: Edition, content: Guide, group: Group) -> FigureView {
   }
 
   figure = content.figure(group)
-  lack = if content.ranges.has(group) { scopes.wide_margin } else { "too few employers" }
   FigureView {
     group: scopes.named(content.classification, group),
     scope: figure.map(found => {
-      scopes.describe(content.classification, group, found.scope, lack)
-        .with_evidence(edition, evidence(edition, found.range))
+      counts = Counts.figure(found.range.advertisements, found.range.employers)
+      scopes.describe(edition, content, group, found.scope, counts)
     }),
     range: figure?.range,
   }

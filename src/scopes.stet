@@ -1,6 +1,8 @@
-// How a reply says which group was asked about, and which group its numbers describe.
+// How a reply says which group was asked about, and which group its numbers describe. All of
+// a caption's words are here. The claims in the routes spell them out again, on purpose.
 import json { Json }
 import ./groups { Classification, Group }
+import ./guide { Guide }
 import ./hierarchy { Hierarchy }
 import ./state { Edition }
 
@@ -43,14 +45,14 @@ pub spec fn Scope.names_its_group(self, classification: Classification) -> Bool 
 }
 
 // Whether its caption is the sentence that names its group and any reason for pooling, then `rest`.
-pub spec fn Scope.continues(self, asked: NamedGroup, lack: [u8], rest: [u8]) -> Bool {
+pub spec fn Scope.continues(self, asked: NamedGroup, reason: [u8], rest: [u8]) -> Bool {
   @statement
     == "Describes "
       + @occupation.name
       + " in "
       + @region.name
       + (if @pooled {
-        ", as " + asked.occupation.name + " in " + asked.region.name + " has " + lack
+        ", as " + asked.occupation.name + " in " + asked.region.name + " has " + reason
       } else {
         ""
       })
@@ -58,27 +60,52 @@ pub spec fn Scope.continues(self, asked: NamedGroup, lack: [u8], rest: [u8]) -> 
       + rest
 }
 
-// What a group has if it was passed over for its margin.
-pub const wide_margin = "too wide a margin"
+// The kind of numbers that a caption stands beside, and the counts that it gives for them.
+pub type Counts =
+  | figure(advertisements: Int, employers: Int)
+  | comparison(jobs: Int, compared: Int, in_scope: Int)
 
-// `lack` is what the group that was asked about has, if it had to be widened.
-pub fn describe(classification: Classification, asked: Group, used: Group, lack: Str) -> Scope {
-  claim result.group() == used and result.names_its_group(classification)
+// The scope of numbers that were asked for of one group, and are those of the group `used`.
+pub fn describe(
+  edition: Edition,
+  content: Guide,
+  asked: Group,
+  used: Group,
+  counts: Counts,
+) -> Scope {
+  claim result.group() == used and result.names_its_group(content.classification)
   claim result.pooled == (used != asked)
 
-  group = named(classification, used)
+  group = named(content.classification, used)
   pooled = used != asked
-  statement = if pooled {
-    "Describes {group.words()}, as {named(classification, asked).words()} has {lack}."
-  } else {
-    "Describes {group.words()}."
+  var statement = "Describes {group.words()}"
+  if pooled {
+    reason = reason_for_pooling(content, asked, counts)
+    statement.add(", as {named(content.classification, asked).words()} has {reason}")
   }
 
+  statement.add(".")
+  if edition.captions_give_counts() { statement.add(" {counts.sentence(edition)}") }
   Scope { occupation: group.occupation, region: group.region, pooled, statement }
 }
 
-// Adds the sentence with the counts to the caption, unless the edition was released without it.
-pub fn Scope.with_evidence(take self, edition: Edition, evidence: Str) -> Scope {
-  if not edition.captions_give_counts() { return self }
-  Scope { ..self, statement: "{@statement} {evidence}" }
+// A group that has numbers of its own is passed over only for their margin.
+fn reason_for_pooling(content: Guide, asked: Group, counts: Counts) -> Str {
+  match counts {
+    :figure(_, _) if not content.ranges.has(asked) => "too few employers"
+    :comparison(_, _, _) if not content.changes.has(asked) =>
+      "no job with enough employers in both years"
+    else => "too wide a margin"
+  }
+}
+
+fn Counts.sentence(self, edition: Edition) -> Text {
+  match self {
+    :figure(advertisements, employers) => "Based on {advertisements.with_commas()} advertisements "
+      + "from {employers.with_commas()} employers in {edition.year}."
+    :comparison(jobs, compared, in_scope) =>
+      "Compares {jobs.with_noun("job")} between {edition.base_year} and {edition.year}, "
+        + "covering {compared.with_commas()} of the {in_scope.with_commas()} advertisements "
+        + "in {edition.year}."
+  }
 }
