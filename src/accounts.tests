@@ -40,7 +40,7 @@ test "a new password replaces the one that the admin chose" {
 
 test "an admin who has left can be removed, and then can't release an edition" {
   with_board(ann => {
-    advertise(ann, "nurse", "perth", 2026, five_salaries)
+    advertise(ann, "perth", 2026, five_salaries)
     (edition, boss) = (drafted(ann), scenes.log_in("boss"))
     start(["ADMIN_NAME=heir", "ADMIN_PASSWORD=heir password"])
     heir = scenes.log_in("heir")
@@ -144,7 +144,7 @@ test "logging out ends just that session" {
 
 test "a removed analyst's draft is hidden from them, and can still be released" {
   with_board(ann => {
-    advertise(ann, "nurse", "perth", 2026, List.filled(5, 90_000))
+    advertise(ann, "perth", 2026, List.filled(5, 90_000))
     (edition, boss) = (drafted(ann), scenes.log_in("boss"))
     expect boss.delete("/staff/{boss.get("/staff").text_at("items.1.id")}").status() == 204
     expect ann.get(edition).status() == 404

@@ -44,7 +44,7 @@ test "a batch with a bad advertisement is refused whole" {
 
 test "a node is deleted only once no advertisement refers to it" {
   with_board(ann => {
-    path = each("occupations/nurse", "regions/perth", "employers/a")
+    path = each("occupations/nurse", "regions/perth", "employers/e1")
     _ = load(ann, [Ad { id: "1" }])
     expect ann.delete("/hierarchies/{path}").text_at("error") == "in_use"
     expect ann.delete("/advertisements/1").status() == 204

@@ -1,7 +1,9 @@
 // Tests of the counts in a caption, through the routes that draft and read an edition.
 import server/scenarios { Reply, TestClient, anonymous, power_loss, start }
-import ./nurses { advertise, advertise_many, comparison, figure, path_of, send_draft, with_nurses }
-import ./scenes { Ad, define, drafted, hire, load }
+import ./scenes {
+  Ad, advertise, advertise_many, comparison, define, drafted, figure, hire, load, path_of,
+  send_draft, with_nurses,
+}
 
 with scenarios
 
@@ -109,7 +111,7 @@ test "a count has a comma from 1,000 on, and a year has none" {
     expect caption(comparison(ann, edition, "wa"))
       == compares + "covering 1,000 of the 1,001 advertisements in 2012."
 
-    expect ann.delete("/advertisements/perth-2012-1-0").status() == 204
+    expect ann.delete("/advertisements/nurse-perth-2012-e1-0").status() == 204
     again = path_of(send_draft(ann, 2012, base_year: 2010))
     expect caption(figure(ann, again, "perth"))
       == "Describes Nurses in Perth. Based on 999 advertisements from 5 employers in 2012."

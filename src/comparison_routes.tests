@@ -1,16 +1,17 @@
 import server/scenarios { TestClient, anonymous }
-import ./nurses { advertise_many, comparison, figure, with_employers }
-import ./scenes { advertise, define, drafted, with_board }
+import ./scenes {
+  advertise, advertise_many, comparison, define, drafted, figure, with_board, with_employers,
+}
 
 with scenarios
 
 // Nurses get 3% more in both cities, and more of the jobs are in Perth, which pays less.
 fn draft_two_years(ann: TestClient) -> Text {
-  advertise(ann, "nurse", "sydney", 2025, List.filled(7, 120_000))
-  advertise(ann, "nurse", "perth", 2025, List.filled(5, 72_000))
-  advertise(ann, "nurse", "sydney", 2026, List.filled(5, 123_600))
-  advertise(ann, "nurse", "perth", 2026, List.filled(7, 74_160))
-  advertise(ann, "nurse", "outback", 2026, [200_000])
+  advertise(ann, "sydney", 2025, List.filled(7, 120_000))
+  advertise(ann, "perth", 2025, List.filled(5, 72_000))
+  advertise(ann, "sydney", 2026, List.filled(5, 123_600))
+  advertise(ann, "perth", 2026, List.filled(7, 74_160))
+  advertise(ann, "outback", 2026, [200_000])
   drafted(ann)
 }
 
@@ -61,11 +62,11 @@ test "the basket shows the jobs behind the comparisons" {
 test "employers with an owner in common count as one in both years" {
   with_board(ann => {
     (base_count, count) = each((5, 7), (7, 5))
-    advertise(ann, "nurse", "perth", 2025, List.filled(base_count, 72_000))
-    advertise(ann, "nurse", "perth", 2026, List.filled(count, 74_160))
-    advertise(ann, "nurse", "sydney", 2025, List.filled(6, 120_000))
-    advertise(ann, "nurse", "sydney", 2026, List.filled(6, 123_600))
-    expect define(ann, "employers", ["a < b"]).status() == 200
+    advertise(ann, "perth", 2025, List.filled(base_count, 72_000))
+    advertise(ann, "perth", 2026, List.filled(count, 74_160))
+    advertise(ann, "sydney", 2025, List.filled(6, 120_000))
+    advertise(ann, "sydney", 2026, List.filled(6, 123_600))
+    expect define(ann, "employers", ["e1 < e2"]).status() == 200
 
     // Perth is left with four owners in one of the years, and Sydney with five in each.
     basket = ann.get("{drafted(ann)}/basket")
@@ -80,10 +81,10 @@ test "employers with an owner in common count as one in both years" {
 
 test "amounts are to the nearest dollar, and percentages to the nearest hundredth" {
   with_board(ann => {
-    advertise(ann, "nurse", "sydney", 2025, List.filled(7, 120_001))
-    advertise(ann, "nurse", "perth", 2025, List.filled(5, 72_000))
-    advertise(ann, "nurse", "sydney", 2026, List.filled(5, 123_457))
-    advertise(ann, "nurse", "perth", 2026, List.filled(6, 74_333))
+    advertise(ann, "sydney", 2025, List.filled(7, 120_001))
+    advertise(ann, "perth", 2025, List.filled(5, 72_000))
+    advertise(ann, "sydney", 2026, List.filled(5, 123_457))
+    advertise(ann, "perth", 2026, List.filled(6, 74_333))
     found = ann.get("{drafted(ann)}/comparisons/nurse/au")
     expect found.int_at("change.base_pay") == 100_001         // 100,000.58
     expect found.int_at("change.pay_at_base_mix") == 102_989  // 102,988.67
@@ -159,8 +160,8 @@ test "a percentage that's halfway between two hundredths goes to the even one" {
       (99_985, "-0.02"),
     )
 
-    nurses.advertise(ann, "perth", 2025, List.filled(5, 100_000))
-    nurses.advertise(ann, "perth", 2026, List.filled(5, pay))
+    advertise(ann, "perth", 2025, List.filled(5, 100_000))
+    advertise(ann, "perth", 2026, List.filled(5, pay))
     expect comparison(ann, drafted(ann), "perth").json_at("change.from_pay.percent") == percent
   })
 }
@@ -168,7 +169,7 @@ test "a percentage that's halfway between two hundredths goes to the even one" {
 test "advertisements for a region that has others below it are a job of their own" {
   with_employers(10, ann => {
     for (year, pay) in [(2025, 80_000), (2026, 84_000)] {
-      nurses.advertise(ann, "wa", year, List.filled(5, pay))
+      advertise(ann, "wa", year, List.filled(5, pay))
       for employer in 6..=10 { advertise_many(ann, "perth", year, employer, [100_000]) }
     }
 

@@ -1,14 +1,15 @@
 import random
 import tasks
 import server/scenarios { TestClient, anonymous, move_clock, power_loss, start, wait }
-import ./nurses { send_draft }
-import ./scenes { advertise, define, drafted, five_salaries, hire, new_edition, with_board }
+import ./scenes {
+  advertise, define, drafted, five_salaries, hire, new_edition, send_draft, with_board,
+}
 
 with scenarios
 
 test "a draft is listed until it's discarded" {
   with_board(ann => {
-    advertise(ann, "nurse", "perth", 2026, five_salaries)
+    advertise(ann, "perth", 2026, five_salaries)
     (first, second) = (drafted(ann), drafted(ann))
     expect ann.get(first).json_at("method") == `{"min_employers":5,"max_share_percent":20}`
     expect ann.get(first).int_at("ranges") == 6  // Nurses and health, in Perth, WA and Australia.
@@ -21,26 +22,26 @@ test "a draft is listed until it's discarded" {
 
 test "a draft uses only its own year's advertisements" {
   with_board(ann => {
-    advertise(ann, "nurse", "perth", 2025, five_salaries)
-    advertise(ann, "nurse", "perth", 2026, five_salaries[..4])
-    advertise(ann, "nurse", "perth", 2027, five_salaries)
+    advertise(ann, "perth", 2025, five_salaries)
+    advertise(ann, "perth", 2026, five_salaries[..4])
+    advertise(ann, "perth", 2027, five_salaries)
     expect ann.post("/editions", new_edition).text_at("error") == "too_few_employers"
   })
 }
 
 test "employers with an owner in common count as one" {
   with_board(ann => {
-    advertise(ann, "nurse", "perth", 2026, five_salaries)
-    _ = define(ann, "employers", ["a < f", "f < g"])
+    advertise(ann, "perth", 2026, five_salaries)
+    _ = define(ann, "employers", ["e1 < e6", "e6 < e7"])
     expect ann.post("/editions", new_edition).status() == 201
-    _ = define(ann, "employers", ["b < g"])
+    _ = define(ann, "employers", ["e2 < e7"])
     expect ann.post("/editions", new_edition).text_at("error") == "too_few_employers"
   })
 }
 
 test "a draft may have its own method, if the shares can add up" {
   with_board(ann => {
-    advertise(ann, "nurse", "perth", 2026, five_salaries[..3])
+    advertise(ann, "perth", 2026, five_salaries[..3])
     (method, status) = each(
       (`{"min_employers":3,"max_share_percent":34}`, 201),
       (`{"min_employers":3,"max_share_percent":33}`, 400),
@@ -55,7 +56,7 @@ test "a draft may have its own method, if the shares can add up" {
 
 test "the public sees an edition once an editor has released it" {
   with_board(ann => {
-    advertise(ann, "nurse", "perth", 2026, five_salaries)
+    advertise(ann, "perth", 2026, five_salaries)
     (edition, eve, public) = (drafted(ann), hire("eve", "editor"), anonymous())
     paths = [edition, "{edition}/figures", "{edition}/figures/nurse/perth"]
     expect public.post("{edition}/release", "").status() == 401
@@ -83,23 +84,23 @@ fn content_of(client: TestClient, edition: Str) -> List<Text> {
 
 test "an editor releases what was drafted, and nothing changes it afterward" {
   with_board(ann => {
-    for year in [2025, 2026] { advertise(ann, "nurse", "perth", year, five_salaries) }
+    for year in [2025, 2026] { advertise(ann, "perth", year, five_salaries) }
     (edition, eve) = (drafted(ann), hire("eve", "editor"))
     reviewed = content_of(eve, edition)
-    advertise(ann, "nurse", "outback", 2026, five_salaries)
+    advertise(ann, "outback", 2026, five_salaries)
     released = eve.post("{edition}/release", "").body
     expect anonymous().get("{edition}/comparisons/nurse/wa").int_at("change.jobs") == 1
 
     for year in [2025, 2026] {
-      advertise(ann, "nurse", "perth", year, List.filled_by(7, at => 10_000 + at))
-      advertise(ann, "surveyor", "sydney", year, five_salaries)
-      expect ann.delete("/advertisements/nurse-perth-{year}-0").status() == 204
+      advertise(ann, "perth", year, List.filled_by(7, at => 10_000 + at))
+      advertise(ann, "sydney", year, five_salaries, occupation: "surveyor")
+      expect ann.delete("/advertisements/nurse-perth-{year}-e1-0").status() == 204
     }
 
     renamed = `{"nodes":[{"code":"nurse","name":"Midwives","parent":null}]}`
     expect ann.post("/hierarchies/occupations", renamed).status() == 200
     expect define(ann, "regions", ["perth < sydney", "darwin < au"]).status() == 200
-    expect define(ann, "employers", ["a < b"]).status() == 200
+    expect define(ann, "employers", ["e1 < e2"]).status() == 200
     expect ann.delete("/hierarchies/occupations/carer").status() == 204
     expect eve.delete(edition).text_at("error") == "released"
     expect eve.post("{edition}/release", "").text_at("error") == "released"
@@ -119,7 +120,7 @@ test "an editor releases what was drafted, and nothing changes it afterward" {
 
 test "when a release races with a discard, only one succeeds" {
   with_board(ann => {
-    advertise(ann, "nurse", "perth", 2026, five_salaries)
+    advertise(ann, "perth", 2026, five_salaries)
     (edition, eve) = (drafted(ann), hire("eve", "editor"))
     statuses = simulate(only: [], () => tasks.map_index(2, i => {
       if i == 0 { eve.post("{edition}/release", "").status() } else { ann.delete(edition).status() }
@@ -131,7 +132,7 @@ test "when a release races with a discard, only one succeeds" {
 
 test "the base year is the one before, unless a draft names an earlier one" {
   with_board(ann => {
-    for year in [2024, 2026] { advertise(ann, "nurse", "perth", year, five_salaries) }
+    for year in [2024, 2026] { advertise(ann, "perth", year, five_salaries) }
     usual = ann.post("/editions", new_edition)
     expect usual.int_at("base_year") == 2025 and usual.int_at("basket_jobs") == 0
     earlier = ann.post("/editions", `{"title":"Guide","year":2026,"base_year":2024}`)
@@ -142,7 +143,7 @@ test "the base year is the one before, unless a draft names an earlier one" {
 
 test "a draft can't switch off the limit on an employer's weight" {
   with_board(ann => {
-    advertise(ann, "nurse", "perth", 2026, five_salaries)
+    advertise(ann, "perth", 2026, five_salaries)
     methods = [(3, 50), (3, 34), (3, 51), (3, 33), (2, 50), (2, 100), (5, 100)]
     statuses = methods.map(((employers, share)) => {
       method = json.object().put("min_employers", employers).put("max_share_percent", share)
@@ -172,7 +173,7 @@ test "a method that's far out of range is told the real limits" {
 
 test "a title can't have a control character" {
   with_board(ann => {
-    advertise(ann, "nurse", "perth", 2026, five_salaries)
+    advertise(ann, "perth", 2026, five_salaries)
     refused = ann.post("/editions", `{"title":"Guide\t2026","year":2026}`)
     expect refused.status() == 400 and refused.text_at("field") == "title"
   })
@@ -194,7 +195,7 @@ fn listed(client: TestClient, limit: Int) -> List<Text> {
 
 test "the public's list starts with the latest release, and the staff's with the newest draft" {
   with_board(ann => {
-    advertise(ann, "nurse", "perth", 2026, five_salaries)
+    advertise(ann, "perth", 2026, five_salaries)
     (a, b, c, d) = (drafted(ann), drafted(ann), drafted(ann), drafted(ann))
     eve = hire("eve", "editor")
     for edition in [b, c, a] {
@@ -212,7 +213,7 @@ test "the public's list starts with the latest release, and the staff's with the
 
 test "editions that are released at the same time are listed newest draft first" {
   with_board(ann => {
-    advertise(ann, "nurse", "perth", 2026, five_salaries)
+    advertise(ann, "perth", 2026, five_salaries)
     (eve, a, b, c) = (hire("eve", "editor"), drafted(ann), drafted(ann), drafted(ann))
 
     // The store's time stands still through a short step back.
@@ -226,7 +227,7 @@ test "editions that are released at the same time are listed newest draft first"
 test "whatever is drafted, released or discarded, the public's pages go by release" (seed: u64) {
   var rng = random.new(seed)
   with_board(ann => {
-    advertise(ann, "nurse", "perth", 2026, five_salaries)
+    advertise(ann, "perth", 2026, five_salaries)
     eve = hire("eve", "editor")
     editions = List.filled_by(8, _ => drafted(ann))
     var order = copy editions, released_at = Map<Text, Text>()

@@ -5,8 +5,8 @@ with scenarios
 
 test "a group with enough employers has its own range" {
   with_board(ann => {
-    advertise(ann, "nurse", "perth", 2026, five_salaries)
-    advertise(ann, "nurse", "sydney", 2026, [200_000])
+    advertise(ann, "perth", 2026, five_salaries)
+    advertise(ann, "sydney", 2026, [200_000])
     figure = ann.get("{drafted(ann)}/figures/nurse/perth")
     expect figure.json_at("scope.pooled") == "false"
     expect figure.text_at("scope.statement")
@@ -18,8 +18,8 @@ test "a group with enough employers has its own range" {
 
 test "a pooled figure names the wider group that it describes" {
   with_board(ann => {
-    advertise(ann, "surveyor", "perth", 2026, five_salaries)
-    advertise(ann, "surveyor", "outback", 2026, [150_000, 160_000])
+    advertise(ann, "perth", 2026, five_salaries, occupation: "surveyor")
+    advertise(ann, "outback", 2026, [150_000, 160_000], occupation: "surveyor")
     edition = drafted(ann)
     figure = ann.get("{edition}/figures/surveyor/outback")
     expect figure.json_at("group.region") == `{"code":"outback","name":"OUTBACK"}`
@@ -35,8 +35,8 @@ test "a pooled figure names the wider group that it describes" {
 
 test "a group that's too thin however far it's widened has no range" {
   with_board(ann => {
-    advertise(ann, "nurse", "perth", 2026, five_salaries)
-    advertise(ann, "surveyor", "outback", 2026, five_salaries[..4])
+    advertise(ann, "perth", 2026, five_salaries)
+    advertise(ann, "outback", 2026, five_salaries[..4], occupation: "surveyor")
     edition = drafted(ann)
     expect ann.get("{edition}/figures/surveyor/outback").body
       .ends_with(`"scope":null,"range":null}`)
@@ -47,7 +47,7 @@ test "a group that's too thin however far it's widened has no range" {
 
 test "the whole guide is listed in pages, or one occupation or region of it" {
   with_board(ann => {
-    advertise(ann, "nurse", "perth", 2026, five_salaries)
+    advertise(ann, "perth", 2026, five_salaries)
     figures = "{drafted(ann)}/figures"
     first = ann.get("{figures}?limit=13")
     rest = ann.get("{figures}?limit=13&from={first.text_at("next")}")

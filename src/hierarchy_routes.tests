@@ -77,8 +77,8 @@ fn with_subsidiaries(scene: fn(TestClient)) {
     boss = log_in("boss")
     _ = define(boss, "occupations", ["nurse"])
     _ = define(boss, "regions", ["wa", "perth < wa", "outback < wa"])
-    _ = define(boss, "employers", ["a", "b", "c", "group", "d < group", "e < group"])
-    advertise(boss, "nurse", "perth", 2026, [80_000, 85_000, 90_000, 95_000, 100_000])
+    _ = define(boss, "employers", ["e1", "e2", "e3", "group", "e4 < group", "e5 < group"])
+    advertise(boss, "perth", 2026, [80_000, 85_000, 90_000, 95_000, 100_000])
     scene(boss)
   })
 }
@@ -89,20 +89,20 @@ fn send(client: TestClient, kind: Str, nodes: Str) -> Reply {
 
 test "renaming a subsidiary doesn't make it independent" {
   with_subsidiaries(boss => {
-    renamed = send(boss, "employers", `[{"code":"e","name":"E Health"}]`)
+    renamed = send(boss, "employers", `[{"code":"e5","name":"E Health"}]`)
     expect renamed.status() == 200 and renamed.body == `{"added":0,"replaced":1}`
     refused = boss.post("/editions", new_edition)
     expect refused.status() == 409 and refused.text_at("error") == "too_few_employers"
 
     employers = boss.get("/hierarchies/employers")
-    expect employers.json_at("items.4") == `{"code":"e","name":"E Health","parent":"group"}`
-    expect employers.json_at("items.0") == `{"code":"a","name":"A","parent":null}`
+    expect employers.json_at("items.4") == `{"code":"e5","name":"E Health","parent":"group"}`
+    expect employers.json_at("items.0") == `{"code":"e1","name":"E1","parent":null}`
   })
 }
 
 test "a null parent detaches a node, and a renamed region is still pooled" {
   with_subsidiaries(boss => {
-    expect send(boss, "employers", `[{"code":"e","name":"E","parent":null}]`).status() == 200
+    expect send(boss, "employers", `[{"code":"e5","name":"E","parent":null}]`).status() == 200
     expect send(boss, "regions", `[{"code":"outback","name":"Outback WA"}]`).status() == 200
     figure = boss.get("{drafted(boss)}/figures/nurse/outback")
     expect figure.text_at("scope.region.code") == "wa" and figure.json_at("scope.pooled") == "true"
@@ -213,12 +213,12 @@ test "a name can't have a control character, but may have accents or repeat" {
 
 test "a rename that races with a move never undoes it" {
   with_subsidiaries(boss => {
-    batches = [`[{"code":"e","name":"E Health"}]`, `[{"code":"e","name":"E","parent":"a"}]`]
+    batches = [`[{"code":"e5","name":"E Health"}]`, `[{"code":"e5","name":"E","parent":"e1"}]`]
     statuses = simulate(only: [], () => tasks.map_index(2, i => {
       send(boss, "employers", batches[i]).status()
     }))
 
-    expect statuses == [200, 200] and listed_parents(boss, "employers")["e"] == "a"
+    expect statuses == [200, 200] and listed_parents(boss, "employers")["e5"] == "e1"
   })
 }
 

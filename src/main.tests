@@ -18,7 +18,7 @@ fn send_draft(client: TestClient) -> Reply {
 test "whatever fails, an acknowledged release is kept and a retry doesn't draft twice" {
   set_time_limit(5m)
   with_board(ann => {
-    advertise(ann, "nurse", "perth", 2026, five_salaries)
+    advertise(ann, "perth", 2026, five_salaries)
     (edition, eve) = (drafted(ann), hire("eve", "editor"))
     reviewed = eve.get("{edition}/figures/nurse/perth").body
     replies = simulate(() => tasks.map_index(2, i => {
@@ -34,8 +34,8 @@ test "whatever fails, an acknowledged release is kept and a retry doesn't draft 
 
 test "a draft that races with a load has all of the batch or none of it" {
   with_board(ann => {
-    advertise(ann, "nurse", "perth", 2026, five_salaries)
-    batch = [Ad { id: "1", employer: "f" }, Ad { id: "2", employer: "g" }]
+    advertise(ann, "perth", 2026, five_salaries)
+    batch = [Ad { id: "1", employer: "e6" }, Ad { id: "2", employer: "e7" }]
     replies = simulate(only: [], () => tasks.map_index(2, i => {
       if i == 0 { send_draft(ann) } else { load(ann, batch) }
     }))
@@ -52,7 +52,7 @@ fn set_up_team(name: Str) -> Customer {
   define_board(analyst)
   _ = scenes.define(analyst, "regions", ["{name}-spare", "{name}-unused"])
   _ = analyst.delete("/hierarchies/regions/{name}-unused")
-  for year in [2025, 2026] { advertise(analyst, "nurse", "perth", year, five_salaries) }
+  for year in [2025, 2026] { advertise(analyst, "perth", year, five_salaries) }
 
   // The team's name marks what the public mustn't see, so only the edition that stays a draft has
   // it.
@@ -90,7 +90,7 @@ test "no sequence of requests breaks a rule" (seed: request_search.Seed) {
 // finishing, since some of these paths have three inputs. So add a new public route here.
 test "the public gets the same replies whether or not there's a draft" {
   with_board(ann => {
-    for year in [2025, 2026] { advertise(ann, "nurse", "perth", year, five_salaries) }
+    for year in [2025, 2026] { advertise(ann, "perth", year, five_salaries) }
     edition = drafted(ann)
     endings = [
       "", "/figures", "/figures?from=x", "/figures/nurse/perth", "/comparisons/nurse/perth",
@@ -105,7 +105,7 @@ test "the public gets the same replies whether or not there's a draft" {
 
 test "drafts between releases make no difference to the public's pages or cursors" {
   with_board(ann => {
-    advertise(ann, "nurse", "perth", 2026, five_salaries)
+    advertise(ann, "perth", 2026, five_salaries)
     (editions, eve) = (List.filled_by(5, _ => drafted(ann)), hire("eve", "editor"))
     for at in [1, 3] {
       expect eve.post("{editions[at]}/release", "").status() == 200

@@ -1,10 +1,10 @@
 // Tests of margins and their limits, through the routes that draft and read an edition.
 import json
 import server/scenarios { Reply, TestClient, anonymous, power_loss, start }
-import ./nurses {
-  advertise, advertise_many, comparison, figure, path_of, send_draft, with_employers, with_nurses,
+import ./scenes {
+  advertise, advertise_many, comparison, define, drafted, figure, hire, path_of, send_draft,
+  with_employers, with_nurses,
 }
-import ./scenes { define, drafted, hire }
 
 with scenarios
 

@@ -55,8 +55,9 @@ test "older pay and names are shown and used, until they're deleted" {
 
 test "older pay is refused if it's sent again, and can be corrected" {
   with_old_data(boss => {
-    expect load(boss, [Ad { id: "low", salary: 45 }]).status() == 400
-    expect load(boss, [Ad { id: "low", salary: 45_000 }]).body == `{"added":0,"replaced":1}`
+    expect load(boss, [Ad { id: "low", employer: "a", salary: 45 }]).status() == 400
+    expect load(boss, [Ad { id: "low", employer: "a", salary: 45_000 }]).body
+      == `{"added":0,"replaced":1}`
   })
 }
 

@@ -8,11 +8,9 @@ with scenarios
 fn with_lists(scene: fn(TestClient, [(Text, Int)])) {
   with_board(ann => {
     _ = hire("eve", "editor")
-    advertise(ann, "nurse", "perth", 2020, five_salaries[..3])
+    advertise(ann, "perth", 2020, five_salaries[..3])
     for year in [2025, 2026] {
-      for region in ["outback", "perth", "sydney"] {
-        advertise(ann, "nurse", region, year, five_salaries)
-      }
+      for region in ["outback", "perth", "sydney"] { advertise(ann, region, year, five_salaries) }
     }
 
     editions = List.filled_by(3, _ => drafted(ann))

@@ -1,9 +1,8 @@
 // Tests that a refusal's advice is true: what it allows is accepted, and nothing else is.
 import json
 import server/scenarios { Reply }
-import ./nurses { send_draft }
 import ./pay { Period }
-import ./scenes { Ad, batch_of, with_board, with_server }
+import ./scenes { Ad, batch_of, send_draft, with_board, with_server }
 
 with scenarios
 

@@ -51,12 +51,45 @@ pub fn define_board(analyst: TestClient) {
   regions = ["au", "wa < au", "perth < wa", "outback < wa", "sydney < au"]
   expect define(analyst, "occupations", occupations).status() == 200
   expect define(analyst, "regions", regions).status() == 200
-  expect define(analyst, "employers", ["a", "b", "c", "d", "e", "f", "g"]).status() == 200
+  define_employers(analyst, 7)
+}
+
+// Their codes are e1, e2 and so on.
+fn define_employers(analyst: TestClient, count: Int) {
+  codes = List.filled_by(count, at => "e{at + 1}")
+  expect define(analyst, "employers", codes.map(code => code[..])).status() == 200
+}
+
+// A smaller board, of nurses in WA, with this many employers. Its names read as a guide's would.
+pub fn with_employers(count: Int, scene: fn(TestClient)) {
+  with_server(() => {
+    ann = hire("ann", "analyst")
+    _ = ann.post("/hierarchies/occupations", `{"nodes":[{"code":"nurse","name":"Nurses"}]}`)
+    nodes = [
+      `{"code":"wa","name":"WA"}`,
+      `{"code":"perth","name":"Perth","parent":"wa"}`,
+      `{"code":"outback","name":"Outback","parent":"wa"}`,
+    ]
+    _ = ann.post("/hierarchies/regions", "\{\"nodes\":[{nodes.join(",")}]}")
+    define_employers(ann, count)
+    scene(ann)
+  })
+}
+
+// Perth has many employers whose pay is close, and the outback a few whose pay is far apart.
+pub fn with_nurses(scene: fn(TestClient)) {
+  with_employers(25, ann => {
+    advertise(ann, "perth", 2025, List.filled_by(25, at => 80_000 + 500 * (at + 1)))
+    advertise(ann, "perth", 2026, List.filled_by(25, at => 84_000 + 500 * (at + 1)))
+    advertise(ann, "outback", 2025, [90_000, 100_000, 110_000, 120_000, 130_000])
+    advertise(ann, "outback", 2026, [80_000, 98_000, 100_000, 115_000, 130_000])
+    scene(ann)
+  })
 }
 
 pub data Ad {
   id: Text,
-  employer: Text = "a",
+  employer: Text = "e1",
   occupation: Text = "nurse",
   region: Text = "perth",
   posted_on: Text = "2026-06-01",
@@ -82,18 +115,40 @@ pub fn load(client: TestClient, ads: [Ad]) -> Reply {
   client.post("/advertisements", batch_of(ads))
 }
 
-// Loads an advertisement for each salary, from the employers a, b, c and so on.
-pub fn advertise(client: TestClient, occupation: Str, region: Str, year: Int, salaries: [Int]) {
-  ads = List.filled_by(salaries.size, at => Ad {
-    id: "{occupation}-{region}-{year}-{at}",
-    employer: "abcdefg"[at % 7..at % 7 + 1],
+// Loads an advertisement for each salary, from the employers e1, e2 and so on.
+pub fn advertise(
+  client: TestClient,
+  region: Str,
+  year: Int,
+  salaries: [Int],
+  occupation: Str = "nurse",
+) {
+  ads = List.filled_by(
+    salaries.size,
+    at => nth_ad(occupation, region, year, at + 1, 0, salaries[at]),
+  )
+  expect load(client, ads).status() == 200
+}
+
+// Loads an advertisement for a nurse at each salary, all from one employer.
+pub fn advertise_many(client: TestClient, region: Str, year: Int, employer: Int, salaries: [Int]) {
+  ads = List.filled_by(
+    salaries.size,
+    at => nth_ad("nurse", region, year, employer, at, salaries[at]),
+  )
+  expect load(client, ads).status() == 200
+}
+
+// Its id is like nurse-perth-2026-e1-0, so advertising a job again replaces what the employer had.
+fn nth_ad(occupation: Str, region: Str, year: Int, employer: Int, at: Int, salary: Int) -> Ad {
+  Ad {
+    id: "{occupation}-{region}-{year}-e{employer}-{at}",
+    employer: "e{employer}",
     occupation,
     region,
     posted_on: "{year}-06-01",
-    salary: salaries[at],
-  })
-
-  expect load(client, ads).status() == 200
+    salary,
+  }
 }
 
 pub const five_salaries: List<Int> = [70_000, 80_000, 90_000, 100_000, 110_000]
@@ -102,4 +157,24 @@ pub const new_edition = `{"title":"Salary Guide","year":2026}`
 // Drafts an edition for 2026, and returns its path.
 pub fn drafted(client: TestClient) -> Text {
   "/editions/{client.post("/editions", new_edition).text_at("id")}"
+}
+
+pub fn send_draft(
+  ann: TestClient,
+  year: Int,
+  method: Str = "\{}",
+  base_year: Int? = none,
+) -> Reply {
+  body = json.object().put("title", "Guide").put("year", year).put("base_year", base_year).finish()
+  ann.post("/editions", body.trim_suffix("}") + `,"method":` + method + "}")
+}
+
+pub fn path_of(draft: Reply) -> Text { "/editions/{draft.text_at("id")}" }
+
+pub fn figure(ann: TestClient, edition: Str, region: Str) -> Reply {
+  ann.get("{edition}/figures/nurse/{region}")
+}
+
+pub fn comparison(ann: TestClient, edition: Str, region: Str) -> Reply {
+  ann.get("{edition}/comparisons/nurse/{region}")
 }
