@@ -1,8 +1,7 @@
 // Tests of the counts in a caption, through the routes that draft and read an edition.
 import server/scenarios { Reply, TestClient, anonymous, power_loss, start }
 import ./scenes {
-  Ad, advertise, advertise_many, comparison, define, drafted, figure, hire, load, path_of,
-  send_draft, with_nurses,
+  Ad, advertise, advertise_many, comparison, define, drafted, figure, hire, load, with_nurses,
 }
 
 with scenarios
@@ -78,7 +77,7 @@ test "a null scope stays null" {
 test "a figure that's pooled for its margin has the wider counts, and its comparison its own" {
   with_pilbara(ann => {
     limits = `{"max_margin_percent":24,"max_change_margin_percent":30}`
-    edition = path_of(send_draft(ann, 2026, limits))
+    edition = drafted(ann, method: limits)
     expect caption(figure(ann, edition, "outback"))
       == "Describes Nurses in WA, as Nurses in Outback has too wide a margin." + wa_counts
     expect caption(comparison(ann, edition, "outback"))
@@ -104,7 +103,7 @@ test "a count has a comma from 1,000 on, and a year has none" {
     }
 
     advertise(ann, "outback", 2012, [90_000])
-    edition = path_of(send_draft(ann, 2012, base_year: 2010))
+    edition = drafted(ann, 2012, base_year: 2010)
     expect caption(figure(ann, edition, "perth"))
       == "Describes Nurses in Perth. Based on 1,000 advertisements from 5 employers in 2012."
     compares = "Describes Nurses in WA. Compares 1 job between 2010 and 2012, "
@@ -112,7 +111,7 @@ test "a count has a comma from 1,000 on, and a year has none" {
       == compares + "covering 1,000 of the 1,001 advertisements in 2012."
 
     expect ann.delete("/advertisements/nurse-perth-2012-e1-0").status() == 204
-    again = path_of(send_draft(ann, 2012, base_year: 2010))
+    again = drafted(ann, 2012, base_year: 2010)
     expect caption(figure(ann, again, "perth"))
       == "Describes Nurses in Perth. Based on 999 advertisements from 5 employers in 2012."
     expect caption(comparison(ann, again, "wa"))

@@ -1,9 +1,7 @@
 import random
 import tasks
 import server/scenarios { TestClient, anonymous, move_clock, power_loss, start, wait }
-import ./scenes {
-  advertise, define, drafted, five_salaries, hire, new_edition, send_draft, with_board,
-}
+import ./scenes { advertise, define, drafted, five_salaries, hire, send_draft, with_board }
 
 with scenarios
 
@@ -25,7 +23,7 @@ test "a draft uses only its own year's advertisements" {
     advertise(ann, "perth", 2025, five_salaries)
     advertise(ann, "perth", 2026, five_salaries[..4])
     advertise(ann, "perth", 2027, five_salaries)
-    expect ann.post("/editions", new_edition).text_at("error") == "too_few_employers"
+    expect send_draft(ann).text_at("error") == "too_few_employers"
   })
 }
 
@@ -33,9 +31,9 @@ test "employers with an owner in common count as one" {
   with_board(ann => {
     advertise(ann, "perth", 2026, five_salaries)
     _ = define(ann, "employers", ["e1 < e6", "e6 < e7"])
-    expect ann.post("/editions", new_edition).status() == 201
+    expect send_draft(ann).status() == 201
     _ = define(ann, "employers", ["e2 < e7"])
-    expect ann.post("/editions", new_edition).text_at("error") == "too_few_employers"
+    expect send_draft(ann).text_at("error") == "too_few_employers"
   })
 }
 
@@ -49,8 +47,7 @@ test "a draft may have its own method, if the shares can add up" {
       (`{"min_employers":1,"max_share_percent":100}`, 400),
     )
 
-    body = new_edition.replace("2026", `2026,"method":` + method)
-    expect ann.post("/editions", body).status() == status
+    expect send_draft(ann, method: method).status() == status
   })
 }
 
@@ -133,11 +130,20 @@ test "when a release races with a discard, only one succeeds" {
 test "the base year is the one before, unless a draft names an earlier one" {
   with_board(ann => {
     for year in [2024, 2026] { advertise(ann, "perth", year, five_salaries) }
-    usual = ann.post("/editions", new_edition)
+    usual = send_draft(ann)
     expect usual.int_at("base_year") == 2025 and usual.int_at("basket_jobs") == 0
-    earlier = ann.post("/editions", `{"title":"Guide","year":2026,"base_year":2024}`)
+    earlier = send_draft(ann, base_year: 2024)
     expect earlier.int_at("base_year") == 2024 and earlier.int_at("basket_jobs") == 1
-    expect ann.post("/editions", `{"title":"Guide","year":2026,"base_year":2026}`).status() == 400
+    expect send_draft(ann, base_year: 2026).status() == 400
+  })
+}
+
+test "a null base year and an empty method are the usual ones" {
+  with_board(ann => {
+    advertise(ann, "perth", 2026, five_salaries)
+    draft = ann.post("/editions", `{"title":"Guide","year":2026,"base_year":null,"method":{}}`)
+    expect draft.int_at("base_year") == 2025
+    expect draft.json_at("method") == `{"min_employers":5,"max_share_percent":20}`
   })
 }
 
@@ -147,8 +153,7 @@ test "a draft can't switch off the limit on an employer's weight" {
     methods = [(3, 50), (3, 34), (3, 51), (3, 33), (2, 50), (2, 100), (5, 100)]
     statuses = methods.map(((employers, share)) => {
       method = json.object().put("min_employers", employers).put("max_share_percent", share)
-      body = json.object().put("title", "Guide").put("year", 2026).object("method", method)
-      ann.post("/editions", body.finish()).status()
+      send_draft(ann, method: method.finish()).status()
     })
 
     expect statuses == [201, 201, 400, 400, 400, 400, 400]
@@ -164,7 +169,7 @@ test "a method that's far out of range is told the real limits" {
       ("max_share_percent", 0, "must be 1 to 50"),
       ("max_share_percent", 101, "must be 1 to 50"),
     ] {
-      reply = send_draft(ann, 2026, json.object().put(name, value).finish())
+      reply = send_draft(ann, method: json.object().put(name, value).finish())
       expect reply.status() == 400 and reply.text_at("field") == "method.{name}"
       expect reply.text_at("message").ends_with(limits)
     }
@@ -174,7 +179,7 @@ test "a method that's far out of range is told the real limits" {
 test "a title can't have a control character" {
   with_board(ann => {
     advertise(ann, "perth", 2026, five_salaries)
-    refused = ann.post("/editions", `{"title":"Guide\t2026","year":2026}`)
+    refused = send_draft(ann, title: "Guide\t2026")
     expect refused.status() == 400 and refused.text_at("field") == "title"
   })
 }

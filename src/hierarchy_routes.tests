@@ -1,6 +1,6 @@
 import tasks
 import server/scenarios { Reply, TestClient, anonymous }
-import ./scenes { advertise, define, drafted, log_in, new_edition, with_server }
+import ./scenes { advertise, define, drafted, log_in, send_draft, with_server }
 
 with scenarios
 
@@ -91,7 +91,7 @@ test "renaming a subsidiary doesn't make it independent" {
   with_subsidiaries(boss => {
     renamed = send(boss, "employers", `[{"code":"e5","name":"E Health"}]`)
     expect renamed.status() == 200 and renamed.body == `{"added":0,"replaced":1}`
-    refused = boss.post("/editions", new_edition)
+    refused = send_draft(boss)
     expect refused.status() == 409 and refused.text_at("error") == "too_few_employers"
 
     employers = boss.get("/hierarchies/employers")

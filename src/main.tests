@@ -5,15 +5,13 @@ import server/access_test { Customer }
 import server/request_search
 import server/scenarios { Reply, TestClient, anonymous }
 import ./scenes {
-  Ad, advertise, define_board, drafted, five_salaries, hire, load, new_edition, with_board,
+  Ad, advertise, define_board, drafted, five_salaries, hire, load, path_of, send_draft, with_board,
   with_server,
 }
 
 with scenarios
 
-fn send_draft(client: TestClient) -> Reply {
-  client.with_header("idempotency-key", "draft").post("/editions", new_edition)
-}
+fn with_key(client: TestClient) -> TestClient { client.with_header("idempotency-key", "draft") }
 
 test "whatever fails, an acknowledged release is kept and a retry doesn't draft twice" {
   set_time_limit(5m)
@@ -22,12 +20,12 @@ test "whatever fails, an acknowledged release is kept and a retry doesn't draft 
     (edition, eve) = (drafted(ann), hire("eve", "editor"))
     reviewed = eve.get("{edition}/figures/nurse/perth").body
     replies = simulate(() => tasks.map_index(2, i => {
-      if i == 0 { eve.post("{edition}/release", "") } else { send_draft(ann) }
+      if i == 0 { eve.post("{edition}/release", "") } else { send_draft(with_key(ann)) }
     }))
 
     if replies[0].end is :status(200) { expect anonymous().get(edition).status() == 200 }
     expect eve.get("{edition}/figures/nurse/perth").body == reviewed
-    expect send_draft(ann).status() == 201
+    expect send_draft(with_key(ann)).status() == 201
     expect ann.get("/editions").int_at("items.size") == 2
   })
 }
@@ -37,10 +35,10 @@ test "a draft that races with a load has all of the batch or none of it" {
     advertise(ann, "perth", 2026, five_salaries)
     batch = [Ad { id: "1", employer: "e6" }, Ad { id: "2", employer: "e7" }]
     replies = simulate(only: [], () => tasks.map_index(2, i => {
-      if i == 0 { send_draft(ann) } else { load(ann, batch) }
+      if i == 0 { send_draft(with_key(ann)) } else { load(ann, batch) }
     }))
 
-    figure = ann.get("/editions/{replies[0].text_at("id")}/figures/nurse/perth")
+    figure = ann.get("{path_of(replies[0])}/figures/nurse/perth")
     expect figure.int_at("range.employers") is 5 | 7
   })
 }
@@ -56,8 +54,8 @@ fn set_up_team(name: Str) -> Customer {
 
   // The team's name marks what the public mustn't see, so only the edition that stays a draft has
   // it.
-  secret = analyst.post("/editions", new_edition.replace("Salary Guide", name))
-  editions = [drafted(analyst), "/editions/{secret.text_at("id")}"]
+  secret = send_draft(analyst, title: name)
+  editions = [drafted(analyst), path_of(secret)]
   _ = editor.post("{editions[0]}/release", "")
   for edition in editions {
     _ = analyst.get("{edition}/figures/nurse/perth")

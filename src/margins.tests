@@ -32,7 +32,7 @@ test "a margin is found under its range's own weights" {
   with_nurses(ann => {
     advertise(ann, "perth", 2015, List.filled_by(16, at => 80_000 + 1_000 * (at + 1)))
     advertise_many(ann, "perth", 2015, 17, List.filled(39, 150_000) + [97_000])
-    found = figure(ann, path_of(send_draft(ann, 2015)), "perth")
+    found = figure(ann, drafted(ann, 2015), "perth")
     expect found.int_at("range.cap") == 4 and middle_and_margin(found) == (90_000, 5_500)
   })
 }
@@ -40,8 +40,8 @@ test "a margin is found under its range's own weights" {
 test "with three employers, a margin is half of the whole gap, rounded up" {
   with_nurses(ann => {
     advertise(ann, "perth", 2016, [80_000, 85_000, 90_001])
-    draft = send_draft(ann, 2016, `{"min_employers":3,"max_share_percent":50}`)
-    expect figure(ann, path_of(draft), "perth").int_at("range.margin") == 5_001
+    edition = drafted(ann, 2016, `{"min_employers":3,"max_share_percent":50}`)
+    expect figure(ann, edition, "perth").int_at("range.margin") == 5_001
   })
 }
 
@@ -70,7 +70,7 @@ test "a change that only equals its margin isn't clear" {
     advertise(ann, "perth", 2022, [91_000, 93_000, 95_001, 97_000, 99_000])
     advertise(ann, "perth", 2023, [81_000, 83_000, 84_999, 87_000, 89_000])
     for (year, direction) in [(2021, "no_clear_change"), (2022, "rose"), (2023, "fell")] {
-      found = comparison(ann, path_of(send_draft(ann, year, base_year: 2020)), "perth")
+      found = comparison(ann, drafted(ann, year, base_year: 2020), "perth")
       expect found.int_at("change.margin.dollars") == 5_000
       expect found.text_at("change.direction") == direction
     }
@@ -86,15 +86,13 @@ test "the widest pay at a large weight still gets its margins" {
       }
     }
 
-    edition = path_of(send_draft(ann, 2011))
+    edition = drafted(ann, 2011)
     expect figure(ann, edition, "perth").int_at("range.margin") == 995_000
     found = comparison(ann, edition, "perth")
     expect found.int_at("change.margin.dollars") == 1_407_143
     expect found.text_at("change.direction") == "no_clear_change"
   })
 }
-
-fn limited(ann: TestClient, method: Str) -> Text { path_of(send_draft(ann, 2026, method)) }
 
 const regions = ["outback", "perth", "wa"]
 
@@ -111,11 +109,11 @@ const wa_compared =
 test "a figure whose margin is over the limit is pooled, and one that's just at it isn't" {
   with_nurses(ann => {
     usual = drafted(ann)
-    at_limit = limited(ann, `{"max_margin_percent":25}`)
+    at_limit = drafted(ann, method: `{"max_margin_percent":25}`)
     expect ann.get("{at_limit}/figures").body == ann.get("{usual}/figures").body
     expect ann.get(at_limit).int_at("ranges") == 3
 
-    over = limited(ann, `{"max_margin_percent":24}`)
+    over = drafted(ann, method: `{"max_margin_percent":24}`)
     expect ann.get(over).json_at("method")
       == `{"min_employers":5,"max_share_percent":20,"max_margin_percent":24}`
     expect ann.get(over).int_at("ranges") == 2
@@ -132,7 +130,7 @@ test "a figure whose margin is over the limit is pooled, and one that's just at 
 
 test "a group has no figure if no wider one passes, and still has its comparison" {
   with_nurses(ann => {
-    (usual, edition) = (drafted(ann), limited(ann, `{"max_margin_percent":3}`))
+    (usual, edition) = (drafted(ann), drafted(ann, method: `{"max_margin_percent":3}`))
     expect figure(ann, edition, "perth").body == figure(ann, usual, "perth").body
     for region in ["wa", "outback"] {
       expect figure(ann, edition, region).body.ends_with(`"scope":null,"range":null}`)
@@ -157,12 +155,12 @@ test "a limit is a whole number from 1 to 100, or null for none" {
   with_nurses(ann => {
     name = each("max_margin_percent", "max_change_margin_percent")
     for value in ["0", "101", "2.5", "-1", `"5"`, "true"] {
-      refused = send_draft(ann, 2026, "\{\"{name}\":{value}}")
+      refused = send_draft(ann, method: "\{\"{name}\":{value}}")
       expect refused.status() == 400 and refused.text_at("field") == "method.{name}"
     }
 
-    expect send_draft(ann, 2026, "\{\"{name}\":100}").int_at("method.{name}") == 100
-    unlimited = send_draft(ann, 2026, "\{\"{name}\":null}")
+    expect send_draft(ann, method: "\{\"{name}\":100}").int_at("method.{name}") == 100
+    unlimited = send_draft(ann, method: "\{\"{name}\":null}")
     expect unlimited.json_at("method") == `{"min_employers":5,"max_share_percent":20}`
     expect unlimited.int_at("ranges") == 3
   })
@@ -176,7 +174,7 @@ test "each limit passes over only its own kind of number" {
       .put("max_margin_percent", figure_limit)
       .put("max_change_margin_percent", change_limit)
       .finish()
-    (usual, edition) = (drafted(ann), limited(ann, limits))
+    (usual, edition) = (drafted(ann), drafted(ann, method: limits))
     expect ann.get(edition).json_at("method")
       == `{"min_employers":5,"max_share_percent":20,` + limits.trim_prefix("\{")
     expect ann.get(edition).int_at("ranges") == if figure_from == "wa" { 2 } else { 3 }
@@ -202,7 +200,7 @@ test "each limit passes over only its own kind of number" {
 
 test "a draft in which no comparison passes is accepted" {
   with_nurses(ann => {
-    draft = send_draft(ann, 2026, `{"max_change_margin_percent":4}`)
+    draft = send_draft(ann, method: `{"max_change_margin_percent":4}`)
     expect draft.status() == 201
     edition = path_of(draft)
     expect ann.get("{edition}/figures").body == ann.get("{drafted(ann)}/figures").body
@@ -213,7 +211,7 @@ test "a draft in which no comparison passes is accepted" {
 test "a thin group keeps its reason when a wider one is passed over for its margin" {
   with_nurses(ann => {
     expect define(ann, "regions", ["mine < outback"]).status() == 200
-    edition = limited(ann, `{"max_margin_percent":24,"max_change_margin_percent":29}`)
+    edition = drafted(ann, method: `{"max_margin_percent":24,"max_change_margin_percent":29}`)
     expect figure(ann, edition, "mine").text_at("scope.statement")
       == "Describes Nurses in WA, as Nurses in MINE has too few employers." + wa_counts
     expect comparison(ann, edition, "mine").text_at("scope.statement")
@@ -224,7 +222,7 @@ test "a thin group keeps its reason when a wider one is passed over for its marg
 
 test "a released edition keeps its margins and limits after a power failure" {
   with_nurses(ann => {
-    edition = limited(ann, `{"max_margin_percent":24,"max_change_margin_percent":29}`)
+    edition = drafted(ann, method: `{"max_margin_percent":24,"max_change_margin_percent":29}`)
     expect hire("eve", "editor").post("{edition}/release", "").status() == 200
     paths = ["", "/figures", "/basket", "/comparisons/nurse/outback"].map(end => edition + end)
     released = paths.map(path => ann.get(path).body)
@@ -254,7 +252,7 @@ test "employers with little of the weight can't wipe out a margin" {
     expect ["employers", "cap", "weight"].map(name => found.int_at("range.{name}"))
       == [125, 1_000, 5_120]
 
-    refused = send_draft(ann, 2026, `{"max_margin_percent":1}`)
+    refused = send_draft(ann, method: `{"max_margin_percent":1}`)
     expect refused.status() == 409 and refused.text_at("error") == "too_uncertain"
   })
 }

@@ -4,7 +4,7 @@
 // - the region `wa`, whose name has a line break
 // - a released edition and a newer draft, each with the method (2, 100) and a tab in its title
 import server/scenarios { TestClient, anonymous }
-import ./scenes { Ad, load }
+import ./scenes { Ad, drafted, figure, load }
 
 with scenarios
 
@@ -41,14 +41,14 @@ test "older pay and names are shown and used, until they're deleted" {
     expect boss.get("/advertisements?year=2026").int_at("items.size") == 4
     expect boss.get("/hierarchies/regions").text_at("items.2.name") == "Western\nAustralia"
 
-    new = `{"title":"Guide","year":2026,"method":{"min_employers":3,"max_share_percent":50}}`
-    before = boss.get("/editions/{boss.post("/editions", new).text_at("id")}/figures/nurse/wa")
+    method = `{"min_employers":3,"max_share_percent":50}`
+    before = figure(boss, drafted(boss, method: method), "wa")
     expect before.text_at("scope.statement")
       == "Describes Nurses in Western\nAustralia. Based on 4 advertisements from 4 employers in 2026."
     expect before.int_at("range.advertisements") == 4 and before.int_at("range.lower") == 45
 
     expect boss.delete("/advertisements/low").status() == 204
-    after = boss.get("/editions/{boss.post("/editions", new).text_at("id")}/figures/nurse/wa")
+    after = figure(boss, drafted(boss, method: method), "wa")
     expect after.int_at("range.advertisements") == 3 and after.int_at("range.upper") == 187_720_000
   })
 }

@@ -24,7 +24,7 @@ test "the limits that a method's refusal names are just those of what's accepted
 
     values = [-1, 0, 1, 2, 3, 4, 49, 50, 51, 99, 100, 101, 9_999, 10_000, 10_001, Int.max_value()]
     replies = Map.of(values, value => {
-      (value, send_draft(ann, 2026, json.object().put(name, value).put(other, most).finish()))
+      (value, send_draft(ann, method: json.object().put(name, value).put(other, most).finish()))
     })
 
     // With no advertisements, a method that's accepted gets as far as 409.

@@ -152,29 +152,37 @@ fn nth_ad(occupation: Str, region: Str, year: Int, employer: Int, at: Int, salar
 }
 
 pub const five_salaries: List<Int> = [70_000, 80_000, 90_000, 100_000, 110_000]
-pub const new_edition = `{"title":"Salary Guide","year":2026}`
 
-// Drafts an edition for 2026, and returns its path.
-pub fn drafted(client: TestClient) -> Text {
-  "/editions/{client.post("/editions", new_edition).text_at("id")}"
+// `method` is JSON. It's left out of the request if it's none, and so is `base_year`.
+pub fn send_draft(
+  client: TestClient,
+  year: Int = 2026,
+  method: Str? = none,
+  base_year: Int? = none,
+  title: Str = "Salary Guide",
+) -> Reply {
+  var members: List<Text> = [`"title":` + json.quote(title), "\"year\":{year}"]
+  if base_year is some(given) { members.push("\"base_year\":{given}") }
+  if method is some(given) { members.push(`"method":` + given) }
+  client.post("/editions", "\{{members.join(",")}}")
 }
 
-pub fn send_draft(
-  ann: TestClient,
-  year: Int,
-  method: Str = "\{}",
+// Sends a draft that has to be accepted, and returns its edition's path.
+pub fn drafted(
+  client: TestClient,
+  year: Int = 2026,
+  method: Str? = none,
   base_year: Int? = none,
-) -> Reply {
-  body = json.object().put("title", "Guide").put("year", year).put("base_year", base_year).finish()
-  ann.post("/editions", body.trim_suffix("}") + `,"method":` + method + "}")
+) -> Text {
+  path_of(send_draft(client, year, method, base_year))
 }
 
 pub fn path_of(draft: Reply) -> Text { "/editions/{draft.text_at("id")}" }
 
-pub fn figure(ann: TestClient, edition: Str, region: Str) -> Reply {
-  ann.get("{edition}/figures/nurse/{region}")
+pub fn figure(client: TestClient, edition: Str, region: Str) -> Reply {
+  client.get("{edition}/figures/nurse/{region}")
 }
 
-pub fn comparison(ann: TestClient, edition: Str, region: Str) -> Reply {
-  ann.get("{edition}/comparisons/nurse/{region}")
+pub fn comparison(client: TestClient, edition: Str, region: Str) -> Reply {
+  client.get("{edition}/comparisons/nurse/{region}")
 }
