@@ -1,7 +1,9 @@
 import random
 import tasks
 import server/scenarios { TestClient, anonymous, move_clock, power_loss, start, wait }
-import ./scenes { advertise, define, drafted, five_salaries, hire, send_draft, with_board }
+import ./scenes {
+  advertise, define, drafted, five_salaries, hire, pages_of, send_draft, with_board,
+}
 
 with scenarios
 
@@ -184,18 +186,10 @@ test "a title can't have a control character" {
   })
 }
 
-// Follows `next` to the end of the list, and returns the editions' paths.
+// The paths of the editions on all of the list's pages.
 fn listed(client: TestClient, limit: Int) -> List<Text> {
-  var paths = List<Text>(), from = ""
-  loop {
-    page = client.get("/editions?limit={limit}&from={from}")
-    for at in 0..page.int_at("items.size") {
-      paths.push("/editions/{page.text_at("items.{at}.id")}")
-    }
-
-    if page.json_at("next") == "null" { return paths }
-    from = page.text_at("next")
-  }
+  items = pages_of(client, "/editions?", limit).flat_map(page => page)
+  items.map(item => "/editions/{json.parse(item).at("id").text()}")
 }
 
 test "the public's list starts with the latest release, and the staff's with the newest draft" {

@@ -1,6 +1,6 @@
 // Follows `next` through every list. Add a new one to `lists`.
 import server/scenarios { TestClient }
-import ./scenes { advertise, drafted, five_salaries, hire, with_board }
+import ./scenes { advertise, drafted, five_salaries, hire, pages_of, with_board }
 
 with scenarios
 
@@ -25,17 +25,6 @@ fn with_lists(scene: fn(TestClient, [(Text, Int)])) {
 
     scene(scenes.log_in("boss"), lists)
   })
-}
-
-// The items on each page, from the first to the one whose `next` is null.
-fn pages_of(client: TestClient, list: Str, limit: Int) -> List<List<Text>> {
-  var pages = List<List<Text>>(), from = ""
-  loop {
-    page = client.get("{list}limit={limit}&from={from.percent_encode()}")
-    pages.push(List.filled_by(page.int_at("items.size"), at => page.json_at("items.{at}")))
-    if page.json_at("next") == "null" { return pages }
-    from = page.text_at("next")
-  }
 }
 
 test "following `next` gives each item of a list once, and ends with the last" {

@@ -186,3 +186,15 @@ pub fn figure(client: TestClient, edition: Str, region: Str) -> Reply {
 pub fn comparison(client: TestClient, edition: Str, region: Str) -> Reply {
   client.get("{edition}/comparisons/nurse/{region}")
 }
+
+// The items on each page, from the first to the one whose `next` is null. `list` is the start
+// of an address, as in "/editions?".
+pub fn pages_of(client: TestClient, list: Str, limit: Int) -> List<List<Text>> {
+  var pages = List<List<Text>>(), from = ""
+  loop {
+    page = client.get("{list}limit={limit}&from={from.percent_encode()}")
+    pages.push(List.filled_by(page.int_at("items.size"), at => page.json_at("items.{at}")))
+    if page.json_at("next") == "null" { return pages }
+    from = page.text_at("next")
+  }
+}
