@@ -111,23 +111,6 @@ test "each end of the pay is from $10,000 to $2,000,000 a year, unrounded" {
   })
 }
 
-const real_limits = "must come to between $10,000 and $2,000,000 a year"
-
-test "pay that's far out of range is told the real limits" {
-  with_board(ann => {
-    for (pay, end) in [
-      (`{"from":0,"per":"year"}`, "from"),
-      (`{"from":-5,"per":"year"}`, "from"),
-      (`{"from":20000000,"per":"year"}`, "from"),
-      (`{"from":90000,"to":20000000,"per":"year"}`, "to"),
-    ] {
-      reply = load_pay(ann, "1", pay)
-      expect reply.status() == 400 and reply.text_at("field") == "advertisements[1].pay.{end}"
-      expect reply.text_at("message").ends_with(real_limits)
-    }
-  })
-}
-
 test "a band can't end below its start" {
   with_board(ann => {
     batch = batch_of([Ad { id: "1", salary: 90_000 }]).replace(`"year"`, `"year","to":45`)

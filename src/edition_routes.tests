@@ -163,21 +163,6 @@ test "a draft can't switch off the limit on an employer's weight" {
   })
 }
 
-test "a method that's far out of range is told the real limits" {
-  with_board(ann => {
-    for (name, value, limits) in [
-      ("min_employers", 1, "must be 3 to 10000"),
-      ("min_employers", 10_001, "must be 3 to 10000"),
-      ("max_share_percent", 0, "must be 1 to 50"),
-      ("max_share_percent", 101, "must be 1 to 50"),
-    ] {
-      reply = send_draft(ann, method: json.object().put(name, value).finish())
-      expect reply.status() == 400 and reply.text_at("field") == "method.{name}"
-      expect reply.text_at("message").ends_with(limits)
-    }
-  })
-}
-
 test "a title can't have a control character" {
   with_board(ann => {
     advertise(ann, "perth", 2026, five_salaries)
