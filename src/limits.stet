@@ -91,7 +91,14 @@ pub data NewMethod is Json {
     "needs min_employers of at least 3, and max_share_percent of at most 50"
 
 pub fn NewMethod.stored(self) -> Method {
-  NewMethod { min_employers, max_share_percent, max_margin_percent, max_change_margin_percent } =
-    self
-  Method { min_employers, max_share_percent, max_margin_percent, max_change_margin_percent }
+  claim result.min_employers == @min_employers and result.max_share_percent == @max_share_percent
+  claim result.max_margin_percent == @max_margin_percent
+    and result.max_change_margin_percent == @max_change_margin_percent
+
+  Method {
+    min_employers: @min_employers,
+    max_share_percent: @max_share_percent,
+    max_margin_percent: @max_margin_percent,
+    max_change_margin_percent: @max_change_margin_percent,
+  }
 }
